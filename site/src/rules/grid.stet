@@ -1,0 +1,49 @@
+// The squares that a desert is measured in. x grows to the east, and y to the south.
+
+pub table Direction | dx: Int | dy: Int {
+  north             | 0       | -1
+  east              | 1       | 0
+  south             | 0       | 1
+  west              | -1      | 0
+}
+
+pub data Cell { x: Int, y: Int }
+
+pub fn Cell.moved(self, direction: Direction) -> Cell {
+  Cell { x: @x + direction.dx, y: @y + direction.dy }
+}
+
+// A rectangle of cells, which includes all four of its edges.
+pub data Area { left: Int, top: Int, right: Int, bottom: Int } where left <= right and top <= bottom
+
+pub fn Area.at(corner: Cell, width: Int = 1, height: Int = 1) -> Area {
+  require width > 0 and height > 0
+
+  Area { left: corner.x, top: corner.y, right: corner.x + width - 1, bottom: corner.y + height - 1 }
+}
+
+pub fn Area.width(self) -> Int { @right - @left + 1 }
+pub fn Area.height(self) -> Int { @bottom - @top + 1 }
+
+pub fn Area.has(self, cell: Cell) -> Bool {
+  @left <= cell.x <= @right and @top <= cell.y <= @bottom
+}
+
+pub fn Area.overlaps(self, other: Area) -> Bool {
+  @left <= other.right and other.left <= @right and @top <= other.bottom and other.top <= @bottom
+}
+
+pub fn Area.moved(self, direction: Direction) -> Area {
+  (dx, dy) = (direction.dx, direction.dy)
+  Area { left: @left + dx, top: @top + dy, right: @right + dx, bottom: @bottom + dy }
+}
+
+// How many steps it is from the cell to the nearest part of the area.
+pub fn Area.distance(self, cell: Cell) -> Int {
+  claim (result == 0) == @has(cell)
+
+  max(0, max(@left - cell.x, cell.x - @right)) + max(0, max(@top - cell.y, cell.y - @bottom))
+}
+
+// Arm's reach is one step, so a corner doesn't count.
+pub fn Area.is_beside(self, cell: Cell) -> Bool { @distance(cell) == 1 }
