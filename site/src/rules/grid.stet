@@ -46,4 +46,12 @@ pub fn Area.distance(self, cell: Cell) -> Int {
 }
 
 // Arm's reach is one step, so a corner doesn't count.
-pub fn Area.is_beside(self, cell: Cell) -> Bool { @distance(cell) == 1 }
+pub fn Area.is_beside(self, cell: Cell) -> Bool {
+  claim result == (@distance(cell) == 1)
+
+  if @top <= cell.y <= @bottom { return follows(cell.x, @left) or follows(@right, cell.x) }
+  @left <= cell.x <= @right and (follows(cell.y, @top) or follows(@bottom, cell.y))
+}
+
+// Comparing first means that the sum can't overflow, so claims may rely on the answer.
+fn follows(first: Int, second: Int) -> Bool { first < second and first + 1 == second }

@@ -1,0 +1,135 @@
+// One moment in a desert, and the step that leads to the next. These are all the rules of play.
+import ./grid { Area, Cell, Direction }
+import ./things { Kind, Thing, held }
+
+pub const sips_in_a_well = 5
+
+// The traveler keeps to the `ground`, but nothing at its edge stops a mirage.
+pub type Scene {
+  pub readonly ground: Area,
+  pub readonly traveler: Cell,
+  pub readonly things: List<Thing>,
+  pub readonly water: Int,
+}
+  claim @water >= 0
+  claim @ground.has(@traveler)
+  // Nothing ever shares a cell with the traveler, or with another thing.
+  claim every thing in @things { not thing.area.has(@traveler) }
+  claim are_apart(@things)
+  // Whatever is within arm's reach is solid.
+  claim every thing in @things { thing.is_solid or not thing.area.is_beside(@traveler) }
+
+fn are_apart(things: [Thing]) -> Bool {
+  every j in 0..things.size {
+    every i in 0..j { not things[i].area.overlaps(things[j].area) }
+  }
+}
+
+// Returns none if the scene would break one of the rules above.
+pub fn Scene.new(ground: Area, traveler: Cell, take things: List<Thing>, water: Int) -> Scene? {
+  if water < 0 or not ground.has(traveler) or not are_apart(things) { return none }
+  for thing in things {
+    if thing.area.has(traveler) { return none }
+    if thing.area.is_beside(traveler) and not thing.is_solid { return none }
+  }
+
+  Scene { ground, traveler, things, water }
+}
+
+pub fn Scene.solid_count(self, kind: Kind) -> Int {
+  @things.count(thing => thing.kind == kind and thing.is_solid)
+}
+
+pub type Outcome = walking | arrived | parched
+
+// Getting beside the oasis on the very last sip still counts as arriving.
+pub fn Scene.outcome(self) -> Outcome {
+  if @things.any(thing => thing.kind == :oasis and thing.area.is_beside(@traveler)) {
+    return :arrived
+  }
+
+  if @water == 0 { :parched } else { :walking }
+}
+
+pub type Refusal = walk_is_over | soft_sand | in_the_way(Kind)
+
+// Why the traveler can't step this way, or none if they can.
+pub fn Scene.refusal(self, direction: Direction) -> Refusal? {
+  if @outcome() != :walking { return :walk_is_over }
+  target = @traveler.moved(direction)
+  if not @ground.has(target) { return :soft_sand }
+  obstacle = try @things.first_where(thing => thing.area.has(target))
+  :in_the_way(obstacle.kind)
+}
+
+// The scene after one step, or none if that step is refused.
+pub fn Scene.after(self, direction: Direction) -> Scene? {
+  // A mirage is never in the traveler's way.
+  spec target = @traveler.moved(direction)
+  spec is_clear = every thing in @things { not (thing.is_solid and thing.area.has(target)) }
+  claim (result is not none) == (@outcome() == :walking and @ground.has(target) and is_clear)
+  claim if result is some(next) {
+    next.traveler == target and next.ground == @ground and next.things.size == @things.size
+  }
+
+  claim if result is some(next) { mirages_keep_their_distance(self, next, direction) }
+  claim if result is some(next) { touch_makes_solid(self, next) }
+  claim if result is some(next) { solids_stay(self, next) }
+  claim if result is some(next) {
+    next.water == @water - 1 + sips_in_a_well * (next.solid_count(:well) - @solid_count(:well))
+  }
+
+  if @refusal(direction) is not none { return none }
+  traveler = @traveler.moved(direction)
+  is_held = held(@things, direction)
+  things = List.filled_by(@things.size, i => {
+    thing = @things[i]
+    area = if is_held[i] { thing.area } else { thing.area.moved(direction) }
+    Thing { kind: thing.kind, area, is_solid: thing.is_solid or area.is_beside(traveler) }
+  })
+
+  new_wells = things.count(thing => thing.kind == :well and thing.is_solid) - @solid_count(:well)
+  Scene { ground: @ground, traveler, things, water: @water - 1 + sips_in_a_well * new_wells }
+}
+
+// A mirage moves by exactly the traveler's step, unless it would run into something that didn't
+// move. That may be another mirage, which is how blocking passes along a chain.
+spec fn mirages_keep_their_distance(before: Scene, after: Scene, direction: Direction) -> Bool {
+  every i, thing in before.things {
+    ahead = thing.area.moved(direction)
+    is_blocked = any j, other in before.things {
+      j != i and after.things[j].area == other.area and ahead.overlaps(other.area)
+    }
+
+    thing.is_solid or after.things[i].area == if is_blocked { thing.area } else { ahead }
+  }
+}
+
+// Whatever ends up beside the traveler turns solid, and nothing else does.
+spec fn touch_makes_solid(before: Scene, after: Scene) -> Bool {
+  every i, thing in after.things {
+    thing.kind == before.things[i].kind
+      and thing.is_solid == (before.things[i].is_solid or thing.area.is_beside(after.traveler))
+  }
+}
+
+// Whatever was solid is still solid, and in the same place.
+spec fn solids_stay(before: Scene, after: Scene) -> Bool {
+  every i, thing in before.things {
+    if thing.is_solid { after.things.get(i) == thing }
+  }
+}
+
+// The scene at the end of a route, or none if any of its steps is refused.
+pub fn Scene.after_route(self, route: [Direction]) -> Scene? {
+  claim if result is some(last) { solids_stay(self, last) }
+
+  var scene = self
+  for direction in route {
+    invariant solids_stay(self, scene)
+
+    scene = try scene.after(direction)
+  }
+
+  scene
+}
