@@ -1,9 +1,7 @@
-import ./chart
+import ./samples { route_of, scene_of }
 
 fn walked(picture: Str, letters: Str, water: Int = 20) -> Scene {
-  start = chart.read_scene(picture, water) else panic("the chart is faulty")
-  route = chart.read_route(letters) else panic("the route is faulty")
-  start.after_route(route) else panic("a step was refused")
+  scene_of(picture, water).after_route(route_of(letters)) else panic("a step was refused")
 }
 
 fn columns(scene: Scene) -> List<Int> { scene.things.map(thing => thing.area.left) }

@@ -1,0 +1,14 @@
+// A puzzle, which can't be made without a route that solves it.
+import ./grid { Direction }
+import ./scene { Scene }
+
+pub type Desert { pub readonly start: Scene, pub readonly route: List<Direction> }
+  // No step is allowed on an empty canteen, so this route fits within the water supplied.
+  claim @start.after_route(@route) is some(last) and last.outcome() == :arrived
+
+// Returns none unless the route really does reach the oasis.
+pub fn Desert.new(take start: Scene, take route: List<Direction>) -> Desert? {
+  last = try start.after_route(route)
+  if last.outcome() != :arrived { return none }
+  Desert { start, route }
+}

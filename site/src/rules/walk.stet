@@ -1,0 +1,33 @@
+// One attempt at a desert, with every step that has been taken so far.
+import ./desert { Desert }
+import ./grid { Direction }
+import ./scene { Scene }
+
+pub type Walk {
+  pub readonly desert: Desert,
+  pub readonly steps: List<Direction>,
+  pub readonly scenes: List<Scene>,
+}
+  // However a walk is stepped and rewound, each of its scenes follows from the last by the rules.
+  claim @scenes.size == @steps.size + 1 and @scenes[0] == @desert.start
+  claim every i, direction in @steps { @scenes[i].after(direction) == @scenes[i + 1] }
+
+pub fn Walk.new(desert: Desert) -> Walk { Walk { desert, steps: [], scenes: [desert.start] } }
+
+pub fn Walk.now(self) -> read Scene { @scenes[@steps.size] }
+
+// Does nothing if the step is refused.
+pub fn Walk.step(edit self, direction: Direction) {
+  next = @now().after(direction) else return
+  @steps.push(direction)
+  @scenes.push(next)
+}
+
+// Goes back to when this many steps had been taken.
+pub fn Walk.rewind(edit self, step_count: Int) {
+  require 0 <= step_count <= @steps.size
+  claim @scenes == (old @scenes)[..step_count + 1]
+
+  @steps.truncate(step_count)
+  @scenes.truncate(step_count + 1)
+}
