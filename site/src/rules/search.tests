@@ -1,0 +1,49 @@
+import ./grid { Area, Cell }
+import ./samples { route_of, scene_of }
+import ./things { Kind, Thing }
+
+fn searched(scene: Scene) -> Finding {
+  var search = Search(scene)
+  search.advance(100_000)
+}
+
+expect searched(scene_of("@ . . o #", water: 2)) == :route(route_of("EE"))
+expect searched(scene_of("@ . . o #", water: 1)) == :no_route
+expect searched(scene_of("@ . . o .")) == :no_route
+
+test "the search counts on a well that it hasn't reached yet" {
+  scene = scene_of(". w # . . . .\n@ . . . . o #", water: 1)
+  expect searched(scene) == :route(route_of("EEEE"))
+}
+
+test "a search carries on where it left off" {
+  var search = Search(scene_of("@ . . o #"))
+  expect search.advance(1) == :unfinished
+  expect search.advance(9) == :route(route_of("EE"))
+}
+
+fn can_arrive_within(scene: Scene, step_count: Int) -> Bool {
+  if scene.outcome() == :arrived { return true }
+  step_count > 0
+    and Direction.all.any(
+      way => scene.after(way) is some(next) and can_arrive_within(next, step_count - 1)
+    )
+}
+
+type Position = Int where 0 <= it <= 3
+type Sips = Int where 1 <= it <= 6
+
+test "it agrees with trying every route" (extras: List<(Kind, Position, Position)>, water: Sips) {
+  var scene = scene_of("@ . . .\n. . o .\n. . . #\n. . . .", water: water)
+  for (kind, x, y) in extras {
+    thing = Thing { kind, area: Area.at(Cell { x, y }), is_solid: kind == :rock }
+    scene = Scene(scene.ground, scene.traveler, scene.things + [thing], water) else continue
+  }
+
+  if searched(scene) is :route(route) {
+    expect scene.after_route(route) is some(last) and last.outcome() == :arrived
+    expect not can_arrive_within(scene, min(route.size - 1, 6))
+  } else {
+    expect not can_arrive_within(scene, 6)
+  }
+}
