@@ -38,6 +38,22 @@ pub fn Area.moved(self, direction: Direction) -> Area {
   Area { left: @left + dx, top: @top + dy, right: @right + dx, bottom: @bottom + dy }
 }
 
+// Row by row, from the north-west corner.
+pub fn Area.cells(self) -> List<Cell> {
+  width = @width()
+  List.filled_by(width * @height(), i => Cell { x: @left + i % width, y: @top + i / width })
+}
+
+// The smallest area that covers both.
+pub fn Area.joined(self, other: Area) -> Area {
+  Area {
+    left: min(@left, other.left),
+    top: min(@top, other.top),
+    right: max(@right, other.right),
+    bottom: max(@bottom, other.bottom),
+  }
+}
+
 // How many steps it is from the cell to the nearest part of the area.
 pub fn Area.distance(self, cell: Cell) -> Int {
   claim (result == 0) == @has(cell)

@@ -3,6 +3,8 @@ const wall = Area.at(Cell { x: 2, y: 1 }, width: 3)
 expect wall == Area { left: 2, top: 1, right: 4, bottom: 1 }
 expect wall.moved(:north) == Area { left: 2, top: 0, right: 4, bottom: 0 }
 expect wall.moved(:east) == Area { left: 3, top: 1, right: 5, bottom: 1 }
+expect wall.cells().map(cell => (cell.x, cell.y)) == [(2, 1), (3, 1), (4, 1)]
+expect wall.joined(Area.at(Cell { x: -1, y: 3 })) == Area { left: -1, top: 1, right: 4, bottom: 3 }
 expect wall.distance(Cell { x: 7, y: -1 }) == 5
 
 test "a cell is beside an area if one step leads into it" {

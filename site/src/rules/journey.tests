@@ -1,4 +1,3 @@
-import ./scene { Scene }
 import ./search { Search }
 
 test "no desert has a shorter route than its own" {
