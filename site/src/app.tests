@@ -1,11 +1,16 @@
-import test_tabs { css, open_tab, wait }
+import test_tabs { css, wait }
+import ./player { color_at, open_game, row_seen }
 
 with test_tabs
 
 test "the ground is drawn in the middle of the stage, with the dunes showing round it" {
-  tab = open_tab("/")
-  wait(100ms)
-  box = tab.bounding_box(css("#desert"))
-  expect tab.color_at(css("#desert"), box.width / 2.0, box.height / 2.0).a == 255
-  expect tab.color_at(css("#desert"), 5.0, 5.0).a == 0
+  tab = open_game()
+  expect color_at(tab, 0.0, 0.0).a == 255 and color_at(tab, 6.0, 4.0).a == 255
+  expect color_at(tab, -1.0, 0.0).a == 0 and color_at(tab, 7.0, 4.0).a == 0
+}
+
+test "the first desert is drawn as it's charted" {
+  tab = open_game()
+  expect row_seen(tab, 1) == ". . . . . . ."
+  expect row_seen(tab, 2) == "@ . . o . . #"
 }

@@ -1,9 +1,8 @@
 // The canvas that the game is played on.
 import browser
-import ./art/brush { Point }
-import ./art/camera { Camera }
-import ./art/ground
 import ./art/light { light_at }
+import ./art/mirage { Sprites }
+import ./art/picture
 import ./rules/journey { levels }
 
 pub view Stage() {
@@ -19,14 +18,9 @@ pub view Stage() {
 
 fn animate(canvas: HTMLCanvasElement) {
   pen = canvas.get_context("2d") else return
-  scene = levels[0].desert.start
-  camera = Camera.framing([scene])
+  var sprites = Sprites()
   loop {
-    _ = await Window.next_frame()
-    screen = brush.begin_frame(pen)
-    brush.at(pen, camera.to_screen(Point {}, screen), () => {
-      pen.scale(camera.zoom(screen), camera.zoom(screen))
-      ground.draw_ground(pen, scene.ground, light_at(:dawn))
-    })
+    now = await Window.next_frame()
+    picture.draw(pen, edit sprites, levels[0].desert.start, light_at(:dawn), now / 1000.0)
   }
 }

@@ -1,0 +1,33 @@
+// Steps and questions that the page tests share.
+import test_tabs { BrowserTab, TestColor, css, open_tab, wait }
+
+// A low frame rate keeps the tests quick.
+pub fn open_game(address: Str = "/") -> BrowserTab {
+  tab = open_tab(address)
+  tab.set_frame_rate(10)
+  wait(300ms)
+  tab
+}
+
+// Where a cell's middle is on the canvas, in a desert of 7 by 5 that no mirage has drifted out of.
+pub fn spot(tab: BrowserTab, x: F64, y: F64) -> (F64, F64) {
+  box = tab.bounding_box(css("#desert"))
+  zoom = min(box.width / 7.5, box.height / 5.2)
+  (box.width / 2.0 + (x - 3.0) * zoom, box.height / 2.0 + ((y - 2.0) * 0.84 + 0.15) * zoom)
+}
+
+pub fn color_at(tab: BrowserTab, x: F64, y: F64) -> TestColor {
+  (across, down) = spot(tab, x, y)
+  tab.color_at(css("#desert"), across, down)
+}
+
+// Reads a row of a desert at dawn back from its colors, in a chart's marks.
+pub fn row_seen(tab: BrowserTab, y: Int) -> Text {
+  List.filled_by(7, x => mark_for(color_at(tab, F64(x), F64(y)))).join(" ")
+}
+
+fn mark_for(color: TestColor) -> Str {
+  if color.b > color.r + 30 { return "o" }
+  if color.g > 200 { return "@" }
+  if color.r < 140 { "#" } else { "." }
+}
