@@ -23,3 +23,24 @@
 .land { display: grid; grid-template: minmax(13rem, 1fr) auto / minmax(0, 1fr) }
 canvas { position: absolute; inset: 0; width: 100%; height: 100% }
 .scenery { z-index: -1 }
+
+.sky {
+  display: grid;
+  grid-template: "titles canteen tools" / 1fr auto 1fr;
+  align-items: center;
+  align-content: start;
+  gap: 0.4rem 1rem;
+  padding: 1.1rem 1.6rem 0;
+}
+
+.titles { grid-area: titles }
+.titles h1 { margin: 0; font: 600 0.75rem var(--font-sans); letter-spacing: 0.2em; text-transform: uppercase; color: var(--gold) }
+.titles h2 { margin: 0.15rem 0 0; font-size: clamp(1.15rem, 2.4vw, 2rem); font-weight: 500; line-height: 1.15 }
+
+button:not(.primary, .plain) { color: var(--cream); background: #ffffff14; border-color: #ffffff30 }
+button:not(.primary, .plain, :disabled):hover { background: #ffffff2c }
+button { touch-action: manipulation }
+
+@media (width < 40rem) {
+  .sky { grid-template: "titles tools" "canteen canteen" / 1fr auto; column-gap: 0.4rem; padding: 0.75rem 0.8rem 0 }
+}

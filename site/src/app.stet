@@ -1,16 +1,25 @@
 // Corner the Mirage: a puzzle in which everything distant retreats as you approach.
+import ./canteen { Canteen }
+import ./commands
+import ./game
+import ./panel { Panel }
 import ./scenery { Scenery }
 import ./stage { Stage }
 
 view Page() {
-  <main class="game dark">
+  <main class="game dark" on.keydown={commands.press(event)}>
     <header class="sky">
-      <Scenery layer={:sky} hour={:dawn}/>
-      <h1>"Corner the Mirage"</h1>
+      <Scenery layer={:sky} hour={game.level.hour}/>
+      <div class="titles">
+        <h1>"Corner the Mirage"</h1>
+        <h2>{game.level.title}</h2>
+      </div>
+      <Canteen/>
     </header>
     <div class="land">
-      <Scenery layer={:dunes} hour={:dawn}/>
+      <Scenery layer={:dunes} hour={game.level.hour}/>
       <Stage/>
+      <Panel/>
     </div>
   </main>
 }

@@ -1,5 +1,5 @@
 import test_tabs { css, wait }
-import ./player { color_at, open_game, row_seen }
+import ./player { color_at, open_game, row_seen, text_of, walk }
 
 with test_tabs
 
@@ -13,4 +13,48 @@ test "the first desert is drawn as it's charted" {
   tab = open_game()
   expect row_seen(tab, 1) == ". . . . . . ."
   expect row_seen(tab, 2) == "@ . . o . . #"
+}
+
+test "the oasis retreats until the rock stops it, and each step costs a sip" {
+  tab = open_game()
+  expect text_of(tab, ".canteen") == "9 sips left"
+  walk(tab, "E")
+  expect row_seen(tab, 2) == ". @ . . o . #"
+  walk(tab, "EE")
+  expect row_seen(tab, 2) == ". . . @ . o #"
+  expect text_of(tab, ".report") == "You step east, but the oasis can't."
+  expect tab.name_of(css("#desert")).contains("Mirage oasis at column 6, row 3.")
+  expect tab.count(css(".drop")) == 9 and tab.count(css(".drop.full")) == 6
+  walk(tab, "EW")
+  expect tab.is_visible("Water, at last") and text_of(tab, ".canteen") == "5 sips left"
+}
+
+test "a step into the dunes is refused, and costs nothing" {
+  tab = open_game()
+  walk(tab, "W")
+  expect text_of(tab, ".report") == "The dunes are too soft to walk on."
+  expect text_of(tab, ".canteen") == "9 sips left" and tab.is_disabled("Undo")
+}
+
+test "a dry canteen stops the walk, until it's undone or restarted" {
+  tab = open_game()
+  walk(tab, "NSNSNSNSNE")
+  expect tab.is_visible("The canteen is dry") and text_of(tab, ".canteen") == "0 sips left"
+  tab.click("Undo")
+  expect not tab.is_visible("The canteen is dry") and text_of(tab, ".canteen") == "1 sip left"
+  tab.click("Restart")
+  tab.press("z")
+  expect text_of(tab, ".canteen") == "9 sips left"
+
+  // The button that had the focus is now disabled, and the keys have to go on working.
+  tab.press("d")
+  expect text_of(tab, ".canteen") == "8 sips left"
+}
+
+test "holding a key down doesn't drain the canteen" {
+  tab = open_game()
+  tab.key_down("right")
+  tab.key_repeat("right")
+  tab.key_up("right")
+  expect text_of(tab, ".canteen") == "8 sips left"
 }

@@ -1,5 +1,6 @@
 // Steps and questions that the page tests share.
 import test_tabs { BrowserTab, TestColor, css, open_tab, wait }
+import ./rules/samples { route_of }
 
 // A low frame rate keeps the tests quick.
 pub fn open_game(address: Str = "/") -> BrowserTab {
@@ -31,3 +32,11 @@ fn mark_for(color: TestColor) -> Str {
   if color.g > 200 { return "@" }
   if color.r < 140 { "#" } else { "." }
 }
+
+// Presses the arrow keys for a route such as "EEN", and lets the picture settle.
+pub fn walk(tab: BrowserTab, letters: Str) {
+  for direction in route_of(letters) { tab.press(["up", "right", "down", "left"][Int(direction)]) }
+  wait(1s)
+}
+
+pub fn text_of(tab: BrowserTab, selector: Str) -> Text { tab.texts(css(selector)).join(" | ") }

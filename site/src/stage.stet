@@ -3,14 +3,15 @@ import browser
 import ./art/light { light_at }
 import ./art/mirage { Sprites }
 import ./art/picture
-import ./rules/journey { levels }
+import ./game
+import ./rules/words
 
 pub view Stage() {
   <div class="stage">
     <canvas
       id="desert"
       role="img"
-      aria-label="The desert"
+      aria-label={words.survey(game.walk.now())}
       on.mount={await animate(element)}
     ></canvas>
   </div>
@@ -21,6 +22,6 @@ fn animate(canvas: HTMLCanvasElement) {
   var sprites = Sprites()
   loop {
     now = await Window.next_frame()
-    picture.draw(pen, edit sprites, levels[0].desert.start, light_at(:dawn), now / 1000.0)
+    picture.draw(pen, edit sprites, game.walk.now(), light_at(game.level.hour), now / 1000.0)
   }
 }

@@ -2,6 +2,7 @@
 import ./desert { Desert }
 import ./grid { Direction }
 import ./scene { Scene }
+import ./things { Thing }
 
 pub type Walk {
   pub readonly desert: Desert,
@@ -30,4 +31,23 @@ pub fn Walk.rewind(edit self, step_count: Int) {
 
   @steps.truncate(step_count)
   @scenes.truncate(step_count + 1)
+}
+
+pub type Effect = blocked | turned_solid
+
+// The things that the latest step had this effect on, as they are now.
+pub fn Walk.just(self, effect: Effect) -> List<Thing> {
+  if @steps.is_empty() { return [] }
+  var affected = List<Thing>()
+  for i, thing in @now().things {
+    was = @scenes[@steps.size - 1].things[i]
+    applies = match effect {
+      :blocked => thing.area == was.area
+      :turned_solid => thing.is_solid
+    }
+
+    if applies and not was.is_solid { affected.push(thing) }
+  }
+
+  affected
 }

@@ -1,0 +1,35 @@
+// What the keys do.
+import widgets/shortcuts { Command }
+import ./game
+import ./rules/grid { Direction }
+
+pub type Order = step(Direction) | undo | restart
+
+pub const main_keys: List<Command<Order>> = [
+  Command { id: Order.step(:north), label: "Step north", keys: "up" },
+  Command { id: Order.step(:west), label: "Step west", keys: "left" },
+  Command { id: Order.step(:south), label: "Step south", keys: "down" },
+  Command { id: Order.step(:east), label: "Step east", keys: "right" },
+  Command { id: Order.undo, label: "Undo", keys: "z" },
+  Command { id: Order.restart, label: "Restart", keys: "r" },
+]
+
+const spare_keys: List<Command<Order>> = [
+  Command { id: Order.step(:north), label: "Step north", keys: "w" },
+  Command { id: Order.step(:west), label: "Step west", keys: "a" },
+  Command { id: Order.step(:south), label: "Step south", keys: "s" },
+  Command { id: Order.step(:east), label: "Step east", keys: "d" },
+  Command { id: Order.undo, label: "Undo", keys: "mod+z" },
+]
+
+var listener = shortcuts.Listener()
+
+pub fn press(event: KeyEvent) {
+  order = @listener.press(event, main_keys + spare_keys) else return
+  match order {
+    // Water is scarce, so a key that's held down takes only one step.
+    :step(direction) => if not event.repeat { game.step(direction) }
+    :undo => game.undo()
+    :restart => game.restart()
+  }
+}

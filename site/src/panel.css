@@ -1,0 +1,30 @@
+/* The panel keeps one height whatever it says, so that the desert above it holds still. */
+.panel {
+  display: flex;
+  align-items: center;
+  gap: 0.5rem 1.25rem;
+  justify-self: center;
+  width: min(100% - 1rem, 68rem);
+  min-height: 6.25rem;
+  margin: 0 0 1rem;
+  padding: 0.6rem 1.4rem;
+  border-radius: 20px;
+  background: var(--panel);
+  box-shadow: 0 8px 30px #2a102850;
+}
+
+.words { flex: 1; display: grid; align-content: center; gap: 0.2rem }
+p, h2 { margin: 0; line-height: 1.3 }
+p { color: #e3c9b4 }
+h2 { font-size: 1.5rem }
+.note { font: 1.2rem/1.2 var(--font-heading); color: var(--cream) }
+.buttons { display: flex; gap: 0.5rem }
+.buttons button { min-height: 2.75rem }
+
+@media (width < 40rem) {
+  .panel { flex-wrap: wrap; justify-content: space-between; gap: 0.4rem; margin-bottom: 0.5rem; padding: 0.6rem 0.8rem }
+  .words { flex-basis: 100%; min-height: 5.75rem }
+  .note { font-size: 1.05rem }
+  .buttons { flex: 1; align-items: center; gap: 0.3rem; min-height: 5.5rem }
+  .buttons button { flex: 1; flex-direction: column; gap: 0.2rem; height: 4rem; padding-inline: 0.2rem }
+}

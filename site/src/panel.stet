@@ -1,0 +1,40 @@
+// The panel under the desert, with its words and its buttons.
+import icons { Icon }
+import ./game
+import ./rules/words
+
+pub view Panel() {
+  <footer class="panel">
+    <div class="words" role="status">
+      match game.outcome {
+        :walking => <Walking/>
+        :arrived => <h2>"Water, at last"</h2>
+        :parched => {
+          <h2>"The canteen is dry"</h2>
+          <p>"There's always a way. Undo a few steps, or start afresh."</p>
+        }
+      }
+    </div>
+    <div class="buttons">
+      <button disabled={game.walk.steps.is_empty()} on.click={game.undo()}>
+        <Icon name={icons.undo_2}/>"Undo"
+      </button>
+      <button disabled={game.walk.steps.is_empty()} on.click={game.restart()}>
+        <Icon name={icons.rotate_ccw}/>"Restart"
+      </button>
+    </div>
+  </footer>
+}
+
+view Walking() {
+  <p class="note">{game.level.note}</p>
+  <p class="report">
+    if game.refusal is some(refusal) {
+      {words.excuse(refusal)}
+    } else if game.walk.steps.is_empty() {
+      "Walk with the arrow keys. Each step costs a sip."
+    } else {
+      {words.report(game.walk)}
+    }
+  </p>
+}

@@ -1,0 +1,62 @@
+// Puts a walk into words, for the status line and for screen readers.
+import ./grid { Area }
+import ./scene { Refusal, Scene, sips_in_a_well }
+import ./things { Kind, Thing }
+import ./walk { Walk }
+
+// What the latest step did.
+pub fn report(walk: Walk) -> Text {
+  direction = walk.steps.last() else return ""
+  solid = walk.just(:turned_solid)
+  if not solid.is_empty() {
+    sips = sips_in_a_well * solid.count(thing => thing.kind == :well)
+    return "You turn {listed(solid)} solid{if sips > 0 { ", and draw {sips} sips" } else { "" }}."
+  }
+
+  blocked = walk.just(:blocked)
+  if blocked.is_empty() {
+    return "You step {direction.name}, and so does every mirage."
+  }
+
+  "You step {direction.name}, but {listed(blocked)} can't."
+}
+
+pub fn excuse(refusal: Refusal) -> Text {
+  match refusal {
+    :walk_is_over => "This walk is over."
+    :soft_sand => "The dunes are too soft to walk on."
+    :in_the_way(kind) => "There's {named(kind)} in the way."
+  }
+}
+
+// Where everything is, for someone who can't see the canvas.
+pub fn survey(scene: Scene) -> Text {
+  var text = "A desert of {scene.ground.width()} columns and {scene.ground.height()} rows."
+  text.add(" You are at {position(Area.at(scene.traveler))}.")
+  for thing in scene.things {
+    state = if thing.is_solid { "Solid" } else { "Mirage" }
+    text.add(" {state} {thing.kind.name} at {position(thing.area)}.")
+  }
+
+  text
+}
+
+fn position(area: Area) -> Text {
+  "{span("column", area.left, area.right)}, {span("row", area.top, area.bottom)}"
+}
+
+fn span(noun: Str, first: Int, last: Int) -> Text {
+  if first == last { "{noun} {first + 1}" } else { "{noun}s {first + 1} to {last + 1}" }
+}
+
+fn named(kind: Kind) -> Text {
+  if kind == :oasis { "the oasis" } else { "a {kind.name}" }
+}
+
+fn listed(things: [Thing]) -> Text {
+  match things {
+    [only] => named(only.kind)
+    [first, second] if first.kind != second.kind => "{named(first.kind)} and {named(second.kind)}"
+    else => "{things.size} mirages"
+  }
+}
