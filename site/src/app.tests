@@ -58,3 +58,13 @@ test "holding a key down doesn't drain the canteen" {
   tab.key_up("right")
   expect text_of(tab, ".canteen") == "8 sips left"
 }
+
+test "the desert turns green on arrival, and back to clay if that's undone" {
+  tab = open_game()
+  walk(tab, "EEEE")
+  expect color_at(tab, 3.0, 1.0).g > color_at(tab, 3.0, 1.0).r
+  tab.press("z")
+  wait(1s)
+  expect color_at(tab, 3.0, 1.0).g < color_at(tab, 3.0, 1.0).r
+  expect row_seen(tab, 2) == ". . . @ . o #"
+}
