@@ -22,6 +22,8 @@
 .sky, .land, .stage { position: relative; isolation: isolate }
 .land { display: grid; grid-template: minmax(13rem, 1fr) auto / minmax(0, 1fr) }
 canvas { position: absolute; inset: 0; width: 100%; height: 100% }
+#desert { touch-action: none; -webkit-tap-highlight-color: transparent }
+h2, h3 { font-family: var(--font-heading); letter-spacing: 0 }
 .scenery { z-index: -1 }
 
 .sky {

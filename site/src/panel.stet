@@ -1,6 +1,7 @@
 // The panel under the desert, with its words and its buttons.
 import icons { Icon }
 import ./game
+import ./pad { Pad }
 import ./rules/words
 
 pub view Panel() {
@@ -23,6 +24,7 @@ pub view Panel() {
         <Icon name={icons.rotate_ccw}/>"Restart"
       </button>
     </div>
+    if game.outcome == :walking { <Pad/> }
   </footer>
 }
 
@@ -32,7 +34,7 @@ view Walking() {
     if game.refusal is some(refusal) {
       {words.excuse(refusal)}
     } else if game.walk.steps.is_empty() {
-      "Walk with the arrow keys. Each step costs a sip."
+      "Use the arrows, tap or swipe. Each step costs a sip."
     } else {
       {words.report(game.walk)}
     }
