@@ -1,4 +1,5 @@
 // Corner the Mirage: a puzzle in which everything distant retreats as you approach.
+import widgets/toasts
 import ./canteen { Canteen }
 import ./commands
 import ./game
@@ -8,11 +9,12 @@ import ./stage { Stage }
 
 view Page() {
   <main class="game dark" on.keydown={commands.press(event)}>
+    <title>"{game.level.title} · Corner the Mirage"</title>
     <header class="sky">
       <Scenery layer={:sky} hour={game.level.hour}/>
       <div class="titles">
         <h1>"Corner the Mirage"</h1>
-        <h2>{game.level.title}</h2>
+        <h2>{game.level.title} " " <small>{game.place.caption()}</small></h2>
       </div>
       <Canteen/>
     </header>
@@ -21,5 +23,6 @@ view Page() {
       <Stage/>
       <Panel/>
     </div>
+    <toasts.ToastList/>
   </main>
 }

@@ -19,12 +19,12 @@ p { color: #e3c9b4 }
 h2 { font-size: 1.5rem }
 .note { font: 1.2rem/1.2 var(--font-heading); color: var(--cream) }
 .buttons { display: flex; gap: 0.5rem }
-.buttons button { min-height: 2.75rem }
+.buttons > * { min-height: 2.75rem }
 
 @media (width < 40rem) {
   .panel { flex-wrap: wrap; justify-content: space-between; gap: 0.4rem; margin-bottom: 0.5rem; padding: 0.6rem 0.8rem }
   .words { flex-basis: 100%; min-height: 5.75rem }
   .note { font-size: 1.05rem }
   .buttons { flex: 1; align-items: center; gap: 0.3rem; min-height: 5.5rem }
-  .buttons button { flex: 1; flex-direction: column; gap: 0.2rem; height: 4rem; padding-inline: 0.2rem }
+  .buttons > * { flex: 1; flex-direction: column; gap: 0.2rem; height: 4rem; padding-inline: 0.2rem }
 }

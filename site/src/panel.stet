@@ -23,6 +23,11 @@ pub view Panel() {
       <button disabled={game.walk.steps.is_empty()} on.click={game.restart()}>
         <Icon name={icons.rotate_ccw}/>"Restart"
       </button>
+      if game.outcome == :arrived and game.place.next() is some(next) {
+        <a class="button primary" href={next.link()} autofocus>
+          "Next desert"<Icon name={icons.arrow_right}/>
+        </a>
+      }
     </div>
     if game.outcome == :walking { <Pad/> }
   </footer>
