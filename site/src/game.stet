@@ -1,11 +1,16 @@
 // The game in progress.
 import router
+import storage
 import widgets/toasts
 import ./rules/grid { Direction }
 import ./rules/journey { levels }
+import ./rules/logbook { Logbook }
 import ./rules/place { Place }
 import ./rules/scene { Refusal }
 import ./rules/walk { Walk }
+
+live saved = storage.slot("corner-the-mirage.logbook", Logbook {})
+pub live logbook = @saved.value
 
 pub var place = Place.journey(1)
 pub var level = levels[0]
@@ -20,12 +25,12 @@ pub live outcome = @walk.now().outcome()
 task follow_address {
   restart on router.query("desert")
 
-  name = router.query("desert") else return router.replace(@place.link())
+  name = router.query("desert") else return router.replace(@logbook.bookmark().link())
   if Place.named(name) is some(wanted) {
     open(wanted)
   } else {
     toasts.show("That link doesn't lead to a desert.", kind: :warning)
-    router.replace(@place.link())
+    router.replace(@logbook.bookmark().link())
   }
 }
 
@@ -41,8 +46,12 @@ fn open(wanted: Place) {
 
 pub fn step(direction: Direction) {
   @refusal = @walk.now().refusal(direction)
+  if @refusal is not none { return }
   @walk.step(direction)
+  if @outcome == :arrived { record(@place.name(), @walk) }
 }
+
+fn record(name: Str, finished: Walk) { @saved.change(it => it.record(name, finished)) }
 
 pub fn undo() { rewind(max(@walk.steps.size - 1, 0)) }
 pub fn restart() { rewind(0) }

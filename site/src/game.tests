@@ -1,4 +1,4 @@
-import test_tabs { wait }
+import test_tabs { css, wait }
 import ./player { open_game, row_seen, text_of, walk }
 
 with test_tabs
@@ -25,4 +25,37 @@ test "a link opens its desert, and a broken one says so" {
   tab.visit("/?desert=21")
   expect tab.is_visible("That link doesn't lead to a desert.")
   expect text_of(tab, ".titles h2") == "First Light 1 of 20" and tab.address() == "/?desert=1"
+}
+
+test "an arrival is scored against the shortest route, and the best is remembered" {
+  tab = open_game()
+  walk(tab, "EWEEEE")
+  expect text_of(tab, ".verdict") == "You took 6 steps. It can be done in 4."
+  expect tab.name_of(css(".panel .stars")) == "2 of 3 stars" and tab.count(css(".lit")) == 2
+  tab.click("Restart")
+  walk(tab, "EEEE")
+  expect text_of(tab, ".verdict") == "You took 4 steps. There's no shorter way."
+  expect tab.count(css(".lit")) == 3
+  tab.reload()
+  walk(tab, "EWEWEEEE")
+  expect text_of(tab, ".verdict") == "You took 8 steps. It can be done in 4. Your best is 4."
+  expect tab.count(css(".lit")) == 1
+}
+
+test "two tabs add to one logbook, and the game reopens at the first desert that's left" {
+  (first, second) = (open_game("/?desert=1"), open_game("/?desert=2"))
+  walk(first, "EEE")
+  walk(second, "NNEEEE")
+  walk(first, "E")
+  second.visit("/")
+  expect text_of(second, ".titles h2") == "Two Stones 3 of 20"
+}
+
+test "the game can be played when what was saved is damaged, and nothing more can be" {
+  tab = open_game()
+  tab.store(:local, "corner-the-mirage.logbook", "[nonsense")
+  tab.set_storage_full(true)
+  tab.visit("/")
+  walk(tab, "EEEE")
+  expect tab.is_visible("Water, at last") and tab.is_visible("Next desert")
 }

@@ -2,14 +2,16 @@
 import icons { Icon }
 import ./game
 import ./pad { Pad }
+import ./rules/logbook { stars_for }
 import ./rules/words
+import ./stars { Stars }
 
 pub view Panel() {
   <footer class="panel">
     <div class="words" role="status">
       match game.outcome {
         :walking => <Walking/>
-        :arrived => <h2>"Water, at last"</h2>
+        :arrived => <Arrived/>
         :parched => {
           <h2>"The canteen is dry"</h2>
           <p>"There's always a way. Undo a few steps, or start afresh."</p>
@@ -44,4 +46,12 @@ view Walking() {
       {words.report(game.walk)}
     }
   </p>
+}
+
+view Arrived() {
+  <h2>
+    <span>"Water, at last"</span>
+    <Stars count={stars_for(game.walk.steps.size, game.walk.desert)}/>
+  </h2>
+  <p class="verdict">{words.verdict(game.walk, game.logbook.best(game.place))}</p>
 }

@@ -21,6 +21,15 @@ pub fn report(walk: Walk) -> Text {
   "You step {direction.name}, but {listed(blocked)} can't."
 }
 
+// How a walk that has arrived compares with the shortest route, and with the player's best.
+pub fn verdict(walk: Walk, best: Int?) -> Text {
+  (taken, shortest) = (walk.steps.size, walk.desert.route.size)
+  opening = "You took {taken.with_noun("step", "steps")}."
+  if taken <= shortest { return "{opening} There's no shorter way." }
+  aside = if best is some(fewest) and fewest < taken { " Your best is {fewest}." } else { "" }
+  "{opening} It can be done in {shortest}.{aside}"
+}
+
 pub fn excuse(refusal: Refusal) -> Text {
   match refusal {
     :walk_is_over => "This walk is over."

@@ -1,0 +1,11 @@
+// A row of stars, of which some are lit.
+import icons { Icon }
+import ./rules/logbook { most_stars }
+
+pub view Stars(count: Int) {
+  <span class="stars" role="img" aria-label="{count} of {most_stars} stars">
+    for star in 0..most_stars {
+      <span class.lit={star < count}><Icon name={icons.star}/></span>
+    }
+  </span>
+}
