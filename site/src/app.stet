@@ -1,11 +1,14 @@
 // Corner the Mirage: a puzzle in which everything distant retreats as you approach.
 import widgets/toasts
+import widgets/tooltips
 import ./canteen { Canteen }
 import ./commands
 import ./game
 import ./panel { Panel }
 import ./scenery { Scenery }
+import ./sheets { Sheets }
 import ./stage { Stage }
+import ./tools { Tools }
 
 view Page() {
   <main class="game dark" on.keydown={commands.press(event)}>
@@ -17,12 +20,15 @@ view Page() {
         <h2>{game.level.title} " " <small>{game.place.caption()}</small></h2>
       </div>
       <Canteen/>
+      <Tools/>
     </header>
     <div class="land">
       <Scenery layer={:dunes} hour={game.level.hour}/>
       <Stage/>
       <Panel/>
     </div>
+    <Sheets/>
     <toasts.ToastList/>
+    <tooltips.Tooltips/>
   </main>
 }

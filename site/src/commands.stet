@@ -2,8 +2,9 @@
 import widgets/shortcuts { Command }
 import ./game
 import ./rules/grid { Direction }
+import ./sheets { Sheet }
 
-pub type Order = step(Direction) | undo | restart
+pub type Order = step(Direction) | undo | restart | open(Sheet)
 
 pub const main_keys: List<Command<Order>> = [
   Command { id: Order.step(:north), label: "Step north", keys: "up" },
@@ -12,6 +13,7 @@ pub const main_keys: List<Command<Order>> = [
   Command { id: Order.step(:east), label: "Step east", keys: "right" },
   Command { id: Order.undo, label: "Undo", keys: "z" },
   Command { id: Order.restart, label: "Restart", keys: "r" },
+  Command { id: Order.open(:map), label: "Map", keys: "m" },
 ]
 
 const spare_keys: List<Command<Order>> = [
@@ -31,5 +33,6 @@ pub fn press(event: KeyEvent) {
     :step(direction) => if not event.repeat { game.step(direction) }
     :undo => game.undo()
     :restart => game.restart()
+    :open(sheet) => sheets.open(sheet)
   }
 }

@@ -1,5 +1,6 @@
 // Where things are in the picture, which glides after where the rules have put them. Nothing waits
 // for it, so quick steps and undos never queue up.
+import ../rules/scene { Scene }
 import ../rules/walk { Walk }
 import ./brush { Point }
 import ./camera { Camera, middle_of, spot_of }
@@ -12,18 +13,22 @@ pub data Motion {
   camera: Camera,
   traveler: Point,
   poses: List<Pose>,
-  step_count: Int,
+  step_count: Int = 0,
   since_step: F64 = 60.0,
   time: F64 = 0.0,
 }
 
-pub fn Motion.at_rest(walk: Walk) -> Motion {
-  poses = walk.now().things.map(thing => {
+pub fn Motion.still(scene: Scene) -> Motion {
+  poses = scene.things.map(thing => {
     Pose { spot: middle_of(thing.area), solidity: if thing.is_solid { 1.0 } else { 0.0 } }
   })
 
-  traveler = spot_of(walk.now().traveler)
-  Motion { camera: Camera.framing(walk.scenes), traveler, poses, step_count: walk.steps.size }
+  Motion { camera: Camera.framing([scene]), traveler: spot_of(scene.traveler), poses }
+}
+
+pub fn Motion.at_rest(walk: Walk) -> Motion {
+  camera = Camera.framing(walk.scenes)
+  Motion { ..Motion.still(walk.now()), camera, step_count: walk.steps.size }
 }
 
 pub fn Motion.follow(edit self, walk: Walk, seconds: F64) {

@@ -1,10 +1,11 @@
 // Puts one frame of the game together.
 import browser
 import math { pi }
+import ../rules/scene { Scene }
 import ../rules/things { Thing }
 import ../rules/walk { Walk }
-import ./brush { Pen, Point, at, begin_frame, glow }
-import ./camera { size_of }
+import ./brush { Pen, Point, at, begin_frame, glow, slab }
+import ./camera { Camera, size_of }
 import ./effects
 import ./figures { draw_figure }
 import ./ground { draw_ground, fill_plates }
@@ -15,25 +16,8 @@ import ./traveler { draw_traveler }
 
 // This leaves the pen measuring in cells, so that more can be drawn on top.
 pub fn draw(pen: Pen, edit sprites: Sprites, walk: Walk, motion: Motion, light: Light) {
-  screen = begin_frame(pen)
-  origin = motion.camera.to_screen(Point {}, screen)
-  pen.translate(origin.x, origin.y)
-  pen.scale(motion.camera.zoom(screen), motion.camera.zoom(screen))
-  draw_underfoot(pen, walk, motion, light)
-
-  // Nearer things hide farther ones, so they're drawn from north to south.
-  figures = List
-    .filled_by(motion.poses.size, i => (walk.now().things[i], motion.poses[i]))
-    .sorted_by(((_, pose)) => pose.spot.y)
-  behind = figures.count(((_, pose)) => pose.spot.y <= motion.traveler.y)
-  for (thing, pose) in figures[..behind] { draw_thing(pen, edit sprites, thing, pose, motion.time) }
-  at(pen, motion.traveler, () => draw_walker(pen, walk, motion))
-  for (thing, pose) in figures[behind..] { draw_thing(pen, edit sprites, thing, pose, motion.time) }
-  draw_overhead(pen, walk, motion)
-}
-
-fn draw_underfoot(pen: Pen, walk: Walk, motion: Motion, light: Light) {
   scene = walk.now()
+  look_through(pen, motion.camera, begin_frame(pen))
   draw_ground(pen, scene.ground, light)
   glow(pen, light.far_sand, motion.traveler.x, motion.traveler.y, 1.6)
   if scene.outcome() == :arrived {
@@ -41,6 +25,42 @@ fn draw_underfoot(pen: Pen, walk: Walk, motion: Motion, light: Light) {
   }
 
   effects.draw_footprints(pen, walk)
+  draw_bases(pen, scene, motion)
+  draw_standing(pen, edit sprites, scene, motion, () => draw_walker(pen, walk, motion))
+  draw_overhead(pen, walk, motion)
+}
+
+// One scene on plain sand, with no story of how it came about.
+pub fn draw_still(pen: Pen, edit sprites: Sprites, scene: Scene, light: Light) {
+  screen = begin_frame(pen)
+  slab(pen, light.near_sand, 0.0, 0.0, screen.x, screen.y)
+  pen.image_smoothing_quality = :high
+  motion = Motion.still(scene)
+  look_through(pen, motion.camera, screen)
+  draw_ground(pen, scene.ground, light)
+  draw_bases(pen, scene, motion)
+  draw_standing(pen, edit sprites, scene, motion, () => draw_traveler(pen, 1.0, 0.0, 0.0))
+}
+
+fn look_through(pen: Pen, camera: Camera, screen: Point) {
+  origin = camera.to_screen(Point {}, screen)
+  pen.translate(origin.x, origin.y)
+  pen.scale(camera.zoom(screen), camera.zoom(screen))
+}
+
+// Nearer things hide farther ones, so they're drawn from north to south.
+fn draw_standing(pen: Pen, edit sprites: Sprites, scene: Scene, motion: Motion, traveler: fn()) {
+  figures = List
+    .filled_by(motion.poses.size, i => (scene.things[i], motion.poses[i]))
+    .sorted_by(((_, pose)) => pose.spot.y)
+  behind = figures.count(((_, pose)) => pose.spot.y <= motion.traveler.y)
+  for (thing, pose) in figures[..behind] { draw_thing(pen, edit sprites, thing, pose, motion.time) }
+  at(pen, motion.traveler, traveler)
+  for (thing, pose) in figures[behind..] { draw_thing(pen, edit sprites, thing, pose, motion.time) }
+}
+
+// A solid thing stands on dark clay, and a mirage on haze.
+fn draw_bases(pen: Pen, scene: Scene, motion: Motion) {
   for i, thing in scene.things {
     pose = motion.poses[i]
     if thing.is_solid {

@@ -1,0 +1,37 @@
+// The map, from which any desert can be chosen.
+import ./game
+import ./miniature { Miniature }
+import ./rules/journey { Hour, Level, levels }
+import ./rules/logbook { most_stars }
+import ./rules/place { Place, Stop }
+import ./stars { Stars }
+
+pub view Atlas(on.choose) {
+  <p class="total">"{game.logbook.total_stars()} of {most_stars * levels.size} stars"</p>
+  for hour in Hour.all {
+    <section>
+      <h3>{hour.title}</h3>
+      <div class="stops">
+        for i, level in levels if level.hour == hour key i {
+          <Card stop={i + 1} level={level} on.choose={on.choose()}/>
+        }
+      </div>
+    </section>
+  }
+}
+
+view Card(stop: Stop, level: Level, on.choose) {
+  live is_open = game.place == :journey(stop)
+
+  <a
+    class="stop"
+    href={Place.journey(stop).link()}
+    aria-current={if @is_open { "page" }}
+    autofocus={@is_open}
+    on.click={on.choose()}
+  >
+    <Miniature scene={level.desert.start} hour={level.hour}/>
+    <span class="name">"{stop}. {level.title}"</span>
+    <Stars count={game.logbook.stars_at(stop)}/>
+  </a>
+}

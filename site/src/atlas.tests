@@ -1,0 +1,40 @@
+import test_tabs { css, wait }
+import ./player { open_game, text_of, walk }
+
+with test_tabs
+
+test "the map lists every desert with its stars, and leads to the one that's chosen" {
+  tab = open_game("/?desert=2")
+  walk(tab, "NNEWEEEE")
+  tab.press("m")
+  expect text_of(tab, ".total") == "2 of 60 stars" and tab.count(css(".stop")) == 20
+  expect text_of(tab, ".stop[aria-current]") == "2. Out of Line"
+  expect tab.count(css(".stop .lit")) == 2 and tab.count(css(".stop[aria-current] .lit")) == 2
+  tab.click(css(".name", text: "16. Moonrise"))
+  expect tab.count(css("dialog")) == 0 and text_of(tab, ".titles h2") == "Moonrise 16 of 20"
+  walk(tab, "W")
+  expect text_of(tab, ".canteen") == "17 sips left"
+}
+
+test "looking at the map doesn't disturb a walk" {
+  tab = open_game()
+  walk(tab, "E")
+  tab.click("Map")
+  walk(tab, "E")
+  tab.click(css(".stop[aria-current]"))
+  expect tab.count(css("dialog")) == 0 and text_of(tab, ".canteen") == "8 sips left"
+}
+
+test "each miniature shows its own desert" {
+  tab = open_game()
+  tab.click("Map")
+  wait(300ms)
+
+  // Only the first desert has its oasis in the very middle.
+  for (stop, has_oasis) in [(1, true), (2, false)] {
+    canvas = css(".stop[href='?desert={stop}'] canvas")
+    box = tab.bounding_box(canvas)
+    color = tab.color_at(canvas, box.width / 2.0, box.height * 0.53)
+    expect (color.b > color.r) == has_oasis
+  }
+}

@@ -1,0 +1,27 @@
+// The dialogs that open over the game.
+import icons { Icon }
+import widgets/dialog
+import ./atlas { Atlas }
+
+pub table Sheet | title: Str {
+  map           | "The journey"
+}
+
+var shown: Sheet? = none
+
+pub fn open(sheet: Sheet) { @shown = sheet }
+fn close() { @shown = none }
+
+pub view Sheets() {
+  if @shown is some(sheet) {
+    <dialog.Dialog class="leaf {sheet.name}" aria-label={sheet.title} on.close={close()}>
+      <header>
+        <h2>{sheet.title}</h2>
+        <button class="icon" aria-label="Close" on.click={close()}><Icon name={icons.x}/></button>
+      </header>
+      match sheet {
+        :map => <Atlas on.choose={close()}/>
+      }
+    </dialog.Dialog>
+  }
+}
