@@ -2,9 +2,10 @@
 import widgets/shortcuts { Command }
 import ./game
 import ./rules/grid { Direction }
+import ./scout
 import ./sheets { Sheet }
 
-pub type Order = step(Direction) | undo | restart | open(Sheet)
+pub type Order = step(Direction) | undo | restart | hint | open(Sheet)
 
 pub const main_keys: List<Command<Order>> = [
   Command { id: Order.step(:north), label: "Step north", keys: "up" },
@@ -13,6 +14,7 @@ pub const main_keys: List<Command<Order>> = [
   Command { id: Order.step(:east), label: "Step east", keys: "right" },
   Command { id: Order.undo, label: "Undo", keys: "z" },
   Command { id: Order.restart, label: "Restart", keys: "r" },
+  Command { id: Order.hint, label: "Hint", keys: "h" },
   Command { id: Order.open(:map), label: "Map", keys: "m" },
 ]
 
@@ -33,6 +35,7 @@ pub fn press(event: KeyEvent) {
     :step(direction) => if not event.repeat { game.step(direction) }
     :undo => game.undo()
     :restart => game.restart()
+    :hint => scout.look()
     :open(sheet) => sheets.open(sheet)
   }
 }

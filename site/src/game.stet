@@ -56,7 +56,7 @@ fn record(name: Str, finished: Walk) { @saved.change(it => it.record(name, finis
 pub fn undo() { rewind(max(@walk.steps.size - 1, 0)) }
 pub fn restart() { rewind(0) }
 
-fn rewind(step_count: Int) {
+pub fn rewind(step_count: Int) {
   @walk.rewind(step_count)
   @refusal = none
 }

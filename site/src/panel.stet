@@ -4,18 +4,22 @@ import ./game
 import ./pad { Pad }
 import ./rules/logbook { stars_for }
 import ./rules/words
+import ./scout
 import ./stars { Stars }
 
 pub view Panel() {
   <footer class="panel">
     <div class="words" role="status">
       match game.outcome {
-        :walking => <Walking/>
-        :arrived => <Arrived/>
+        :walking => {
+          <p class="note">{game.level.note}</p>
+          <Report/>
+        }
         :parched => {
           <h2>"The canteen is dry"</h2>
-          <p>"There's always a way. Undo a few steps, or start afresh."</p>
+          <Report/>
         }
+        :arrived => <Arrived/>
       }
     </div>
     <div class="buttons">
@@ -25,20 +29,21 @@ pub view Panel() {
       <button disabled={game.walk.steps.is_empty()} on.click={game.restart()}>
         <Icon name={icons.rotate_ccw}/>"Restart"
       </button>
-      if game.outcome == :arrived and game.place.next() is some(next) {
-        <a class="button primary" href={next.link()} autofocus>
-          "Next desert"<Icon name={icons.arrow_right}/>
-        </a>
-      }
+      if game.outcome == :arrived { <Onward/> } else { <Help/> }
     </div>
     if game.outcome == :walking { <Pad/> }
   </footer>
 }
 
-view Walking() {
-  <p class="note">{game.level.note}</p>
-  <p class="report">
-    if game.refusal is some(refusal) {
+view Report() {
+  <p class="report" class.hint={scout.advice is not none}>
+    if scout.is_looking {
+      "Looking for a way…"
+    } else if scout.advice is some(hint) {
+      {words.advice(hint, game.walk)}
+    } else if game.outcome == :parched {
+      "There's always a way. Undo a few steps, or start afresh."
+    } else if game.refusal is some(refusal) {
       {words.excuse(refusal)}
     } else if game.walk.steps.is_empty() {
       "Use the arrows, tap or swipe. Each step costs a sip."
@@ -54,4 +59,22 @@ view Arrived() {
     <Stars count={stars_for(game.walk.steps.size, game.walk.desert)}/>
   </h2>
   <p class="verdict">{words.verdict(game.walk, game.logbook.best(game.place))}</p>
+}
+
+view Help() {
+  if scout.advice is some(hint) and hint.kept_steps < game.walk.steps.size {
+    <button class="primary" autofocus on.click={game.rewind(hint.kept_steps)}>
+      <Icon name={icons.rewind}/>"Go back"
+    </button>
+  } else {
+    <button on.click={scout.look()}><Icon name={icons.compass}/>"Hint"</button>
+  }
+}
+
+view Onward() {
+  next = game.place.next() else return
+
+  <a class="button primary" href={next.link()} autofocus>
+    "Next desert"<Icon name={icons.arrow_right}/>
+  </a>
 }

@@ -11,6 +11,7 @@ import ./art/picture
 import ./game
 import ./rules/grid { Direction }
 import ./rules/words
+import ./scout
 
 // The desert that the latest frame showed, and where everything was in it.
 var shown = game.walk.desert
@@ -88,6 +89,7 @@ fn animate(canvas: HTMLCanvasElement) {
     last_frame = now
     picture.draw(pen, edit sprites, game.walk, @motion, light_at(game.level.hour))
     if @aim is some(direction) { guides.draw_forecast(pen, game.walk.now(), direction) }
+    if scout.next_step is some(direction) { guides.draw_hint(pen, game.walk.now(), direction) }
   }
 }
 

@@ -2,7 +2,7 @@
 import browser
 import ../rules/grid { Direction }
 import ../rules/scene { Scene }
-import ./brush { Pen, at, line, oval }
+import ./brush { Pen, at, glow, line, oval }
 import ./camera { spot_of }
 import ./effects { at_side, draw_knock }
 
@@ -20,8 +20,14 @@ pub fn draw_forecast(pen: Pen, scene: Scene, direction: Direction) {
   }
 }
 
+pub fn draw_hint(pen: Pen, scene: Scene, direction: Direction) {
+  spot = spot_of(scene.traveler.moved(direction))
+  glow(pen, "#ffd166", spot.x, spot.y, 0.65)
+  draw_signpost(pen, scene, direction, "#ffd166")
+}
+
 // An arrow on the cell that a step leads to.
-pub fn draw_signpost(pen: Pen, scene: Scene, direction: Direction, color: Str) {
+fn draw_signpost(pen: Pen, scene: Scene, direction: Direction, color: Str) {
   at(pen, spot_of(scene.traveler.moved(direction)), () => {
     pen.rotate(F64(direction.dy).atan2(F64(direction.dx)))
     draw_arrow(pen, color, 0.24)

@@ -1,10 +1,10 @@
-import ./search { Search }
+import ./search { shortest_route }
 
 test "no desert has a shorter route than its own" {
   set_time_limit(120s)
   for level in levels {
-    var search = Search(level.desert.start)
-    expect search.advance(50_000) is :route(route) and route.size == level.desert.route.size
+    expect shortest_route(level.desert.start) is :route(route)
+      and route.size == level.desert.route.size
   }
 }
 

@@ -1,5 +1,4 @@
-// A breadth-first search for the shortest route to the oasis. It works a slice at a time, so that
-// the page can go on drawing.
+// A breadth-first search for the shortest route to the oasis.
 import ./grid { Direction }
 import ./scene { Scene, sips_in_a_well }
 
@@ -7,42 +6,31 @@ import ./scene { Scene, sips_in_a_well }
 type Footprint { direction: Direction, previous: Size? }
 type Lead { scene: Scene, footprint: Size? }
 
-pub type Search {
-  leads: Deque<Lead> = Deque(),
-  trail: List<Footprint> = [],
-  seen: Set<Text> = Set(),
-}
+pub type Finding = route(List<Direction>) | no_route | gave_up
 
-pub type Finding = route(List<Direction>) | no_route | unfinished
-
-pub fn Search.new(start: Scene) -> Search {
-  var search = Search {}
-  search.seen.add(layout(start))
-  search.leads.push_back(Lead { scene: start, footprint: none })
-  search
-}
-
-// Looks onward from at most `scene_count` more scenes.
-pub fn Search.advance(edit self, scene_count: Int) -> Finding {
-  for _ in 0..scene_count {
-    lead = @leads.pop_front() else return :no_route
-    if lead.scene.outcome() == :arrived { return :route(@route_to(lead.footprint)) }
+// Gives up once it has looked onward from `patience` scenes.
+pub fn shortest_route(start: Scene, patience: Int = 50_000) -> Finding {
+  var leads = Deque<Lead>(), trail = List<Footprint>(), seen = Set.of([layout(start)])
+  leads.push_back(Lead { scene: start, footprint: none })
+  for _ in 0..patience {
+    lead = leads.pop_front() else return :no_route
+    if lead.scene.outcome() == :arrived { return :route(route_to(lead.footprint, trail)) }
     for direction in Direction.all {
       next = lead.scene.after(direction) else continue
-      if is_too_far(next) or not @seen.add(layout(next)) { continue }
-      @leads.push_back(Lead { scene: next, footprint: @trail.size })
-      @trail.push(Footprint { direction, previous: lead.footprint })
+      if is_too_far(next) or not seen.add(layout(next)) { continue }
+      leads.push_back(Lead { scene: next, footprint: trail.size })
+      trail.push(Footprint { direction, previous: lead.footprint })
     }
   }
 
-  :unfinished
+  :gave_up
 }
 
-fn Search.route_to(self, last: Size?) -> List<Direction> {
+fn route_to(last: Size?, trail: [Footprint]) -> List<Direction> {
   var route = List<Direction>(), footprint = last
   while footprint is some(at) {
-    route.push(@trail[at].direction)
-    footprint = @trail[at].previous
+    route.push(trail[at].direction)
+    footprint = trail[at].previous
   }
 
   route.reversed()

@@ -2,24 +2,18 @@ import ./grid { Area, Cell }
 import ./samples { route_of, scene_of }
 import ./things { Kind, Thing }
 
-fn searched(scene: Scene) -> Finding {
-  var search = Search(scene)
-  search.advance(100_000)
-}
-
-expect searched(scene_of("@ . . o #", water: 2)) == :route(route_of("EE"))
-expect searched(scene_of("@ . . o #", water: 1)) == :no_route
-expect searched(scene_of("@ . . o .")) == :no_route
+expect shortest_route(scene_of("@ . . o #", water: 2)) == :route(route_of("EE"))
+expect shortest_route(scene_of("@ . . o #", water: 1)) == :no_route
+expect shortest_route(scene_of("@ . . o .")) == :no_route
 
 test "the search counts on a well that it hasn't reached yet" {
   scene = scene_of(". w # . . . .\n@ . . . . o #", water: 1)
-  expect searched(scene) == :route(route_of("EEEE"))
+  expect shortest_route(scene) == :route(route_of("EEEE"))
 }
 
-test "a search carries on where it left off" {
-  var search = Search(scene_of("@ . . o #"))
-  expect search.advance(1) == :unfinished
-  expect search.advance(9) == :route(route_of("EE"))
+test "a search that runs out of patience doesn't say that there's no route" {
+  expect shortest_route(scene_of("@ . . o #"), patience: 1) == :gave_up
+  expect shortest_route(scene_of("@ . . o #"), patience: 10) == :route(route_of("EE"))
 }
 
 fn can_arrive_within(scene: Scene, step_count: Int) -> Bool {
@@ -40,7 +34,7 @@ test "it agrees with trying every route" (extras: List<(Kind, Position, Position
     scene = Scene(scene.ground, scene.traveler, scene.things + [thing], water) else continue
   }
 
-  if searched(scene) is :route(route) {
+  if shortest_route(scene) is :route(route) {
     expect scene.after_route(route) is some(last) and last.outcome() == :arrived
     expect not can_arrive_within(scene, min(route.size - 1, 6))
   } else {

@@ -1,5 +1,6 @@
 // Puts a walk into words, for the status line and for screen readers.
 import ./grid { Area }
+import ./hint { Hint }
 import ./scene { Refusal, Scene, sips_in_a_well }
 import ./things { Kind, Thing }
 import ./walk { Walk }
@@ -24,11 +25,23 @@ pub fn report(walk: Walk) -> Text {
 // How a walk that has arrived compares with the shortest route, and with the player's best.
 pub fn verdict(walk: Walk, best: Int?) -> Text {
   (taken, shortest) = (walk.steps.size, walk.desert.route.size)
-  opening = "You took {taken.with_noun("step", "steps")}."
+  opening = "You took {steps(taken)}."
   if taken <= shortest { return "{opening} There's no shorter way." }
   aside = if best is some(fewest) and fewest < taken { " Your best is {fewest}." } else { "" }
   "{opening} It can be done in {shortest}.{aside}"
 }
+
+pub fn advice(hint: Hint, walk: Walk) -> Text {
+  undone = walk.steps.size - hint.kept_steps
+  if undone > 0 {
+    return "No way on was found, but there was one {steps(undone)} ago."
+  }
+
+  direction = hint.rest.route.first() else return ""
+  "Go {direction.name}. You can be at the oasis in {steps(hint.rest.route.size)}."
+}
+
+fn steps(count: Int) -> Text { count.with_noun("step", "steps") }
 
 pub fn excuse(refusal: Refusal) -> Text {
   match refusal {

@@ -1,0 +1,23 @@
+// Advice for a player who's stuck.
+import ./desert { Desert }
+import ./search { shortest_route }
+import ./walk { Walk }
+
+// The player should keep this many of their steps, and then follow the route of `rest`. That's a
+// Desert, so its route is sure to reach the oasis.
+pub data Hint { kept_steps: Int, rest: Desert }
+
+// Keeps as many steps as it can.
+pub fn advise(walk: Walk) -> Hint {
+  // A hint starts from somewhere that the player has really been, with the water that they had.
+  claim 0 <= result.kept_steps <= walk.steps.size
+  claim result.rest.start == walk.scenes[result.kept_steps]
+
+  for kept_steps in reverse 1..=walk.steps.size {
+    scene = walk.scenes[kept_steps]
+    :route(route) = shortest_route(scene) else continue
+    return Hint { kept_steps, rest: Desert(scene, route) else panic("the search is faulty") }
+  }
+
+  Hint { kept_steps: 0, rest: walk.desert }
+}

@@ -1,0 +1,34 @@
+import test_tabs { wait }
+import ./player { color_at, open_game, text_of, walk }
+
+with test_tabs
+
+test "a hint names the next step and marks it, until the player moves" {
+  tab = open_game("/?desert=2")
+  walk(tab, "NE")
+  expect color_at(tab, 1.15, 1.15).r < 255
+  tab.click("Hint")
+  wait(500ms)
+  expect text_of(tab, ".report") == "Go north. You can be at the oasis in 4 steps."
+  expect color_at(tab, 1.15, 1.15).r == 255 and text_of(tab, ".canteen") == "10 sips left"
+  walk(tab, "N")
+  expect text_of(tab, ".report") == "You step north, and so does every mirage."
+}
+
+test "when there's no way on, a hint offers to go back to where there was" {
+  tab = open_game()
+  walk(tab, "NSNSNSNSN")
+  tab.press("h")
+  wait(500ms)
+  expect text_of(tab, ".report") == "No way on was found, but there was one 5 steps ago."
+  tab.click("Go back")
+  expect text_of(tab, ".canteen") == "5 sips left" and not tab.is_visible("Go back")
+}
+
+test "a hint that comes after the player has moved is dropped" {
+  tab = open_game()
+  tab.press("h")
+  expect text_of(tab, ".report") == "Looking for a way…"
+  walk(tab, "N")
+  expect text_of(tab, ".report") == "You step north, and so does every mirage."
+}
