@@ -1,0 +1,25 @@
+// Turns a layout into a puzzle, by finding its shortest route and packing water to suit.
+import ./desert { Desert }
+import ./grid { Direction }
+import ./scene { Scene }
+import ./search { shortest_route }
+
+pub const spare_sips = 3
+
+// The search may use all of the water in `layout`. The desert is given just enough that its route
+// never leaves less than the spare sips.
+pub fn provision(layout: Scene, patience: Int) -> Desert? {
+  :route(route) = shortest_route(layout, patience) else return none
+  water = layout.water - lowest_water(layout, route) + spare_sips
+  Desert(try Scene(layout.ground, layout.traveler, layout.things, water), route)
+}
+
+fn lowest_water(start: Scene, route: [Direction]) -> Int {
+  var scene = start, lowest = start.water
+  for direction in route {
+    scene = scene.after(direction) else panic("the search is faulty")
+    lowest = min(lowest, scene.water)
+  }
+
+  lowest
+}

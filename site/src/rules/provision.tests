@@ -1,0 +1,10 @@
+import ./samples { scene_of }
+
+fn water_for(picture: Str) -> Int? { provision(scene_of(picture), 1000)?.start.water }
+
+expect water_for("@ . . o . #") == 3 + spare_sips
+expect water_for("@ . . o . .") is none
+
+test "a well on the way leaves only the steps before it to pack for" {
+  expect water_for(". . w # . . . .\n@ . . . . . o #") == 1 + spare_sips
+}

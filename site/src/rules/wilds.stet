@@ -1,0 +1,50 @@
+// Uncharted deserts. Things are scattered at random until they happen to make a good puzzle.
+import random { Rng }
+import ./desert { Desert }
+import ./grid { Area, Cell }
+import ./provision { provision }
+import ./scene { Scene }
+import ./things { Kind, Thing }
+
+const ground = Area.at(Cell { x: 0, y: 0 }, width: 7, height: 6)
+const fewest_steps = 11
+const most_water = 20
+
+// It's quicker to scatter things again than to search one layout for long.
+const patience = 1500
+
+// A seed always gives the same desert, so a link to one can be shared.
+pub fn discover(seed: Int) -> Desert {
+  var rng = random.new(seed)
+  loop {
+    desert = provision(scatter(edit rng), patience) else continue
+    if desert.route.size >= fewest_steps and makes_a_backstop(desert) { return desert }
+  }
+}
+
+// Whether the route turns something solid before its last step.
+fn makes_a_backstop(desert: Desert) -> Bool {
+  late = desert.start.after_route(desert.route[..desert.route.size - 1]) else return false
+  late.things.any(thing => thing.is_solid and thing.kind != :rock)
+}
+
+fn scatter(edit rng: Rng) -> Scene {
+  var kinds: List<Kind> = [:oasis, :rock, :rock]
+  if rng.chance(0.5) { kinds.push(:rock) }
+  for _ in 0..2 + rng.below(2) { kinds.push([Kind.palm, Kind.wall, Kind.well][rng.below(3)]) }
+
+  // A layout is thrown away if things overlap, or if a mirage starts within reach.
+  loop {
+    things = kinds.map(kind => placed(kind, edit rng))
+    traveler = Cell { x: rng.below(ground.width()), y: rng.below(ground.height()) }
+    if Scene(ground, traveler, things, most_water) is some(scene) { return scene }
+  }
+}
+
+fn placed(kind: Kind, edit rng: Rng) -> Thing {
+  length = if kind == :wall { 2 + rng.below(2) } else { 1 }
+  (width, height) = if rng.chance(0.5) { (length, 1) } else { (1, length) }
+  x = rng.below(ground.width() - width + 1)
+  y = rng.below(ground.height() - height + 1)
+  Thing { kind, area: Area.at(Cell { x, y }, width, height), is_solid: kind == :rock }
+}
