@@ -35,10 +35,13 @@ h2, h3 { font-family: var(--font-heading); letter-spacing: 0 }
   padding: 1.1rem 1.6rem 0;
 }
 
+.traveling :is(.stage, .panel, .canteen, .titles h2) { visibility: hidden }
+.waiting { position: absolute; inset: 35% 0 auto; text-align: center; font: 2rem var(--font-heading); text-shadow: 0 2px 12px #2a1028 }
+
 .titles { grid-area: titles }
 .titles h1 { margin: 0; font: 600 0.75rem var(--font-sans); letter-spacing: 0.2em; text-transform: uppercase; color: var(--gold) }
 .titles h2 { margin: 0.15rem 0 0; font-size: clamp(1.15rem, 2.4vw, 2rem); font-weight: 500; line-height: 1.15 }
-.titles small { font: 0.85rem var(--font-sans); color: inherit; opacity: 0.85; white-space: nowrap; margin-inline-start: 0.3rem }
+.titles small { display: block; margin-top: 0.15rem; font: 0.8rem var(--font-sans); color: inherit; opacity: 0.85 }
 
 button:not(.primary, .plain) { color: var(--cream); background: #ffffff14; border-color: #ffffff30 }
 button:not(.primary, .plain, :disabled):hover { background: #ffffff2c }

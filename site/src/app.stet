@@ -11,13 +11,13 @@ import ./stage { Stage }
 import ./tools { Tools }
 
 view Page() {
-  <main class="game dark" on.keydown={commands.press(event)}>
+  <main class="game dark" class.traveling={game.is_traveling} on.keydown={commands.press(event)}>
     <title>"{game.level.title} · Corner the Mirage"</title>
     <header class="sky">
       <Scenery layer={:sky} hour={game.level.hour}/>
       <div class="titles">
         <h1>"Corner the Mirage"</h1>
-        <h2>{game.level.title} " " <small>{game.place.caption()}</small></h2>
+        <h2>{game.level.title} <small>{game.place.caption()}</small></h2>
       </div>
       <Canteen/>
       <Tools/>
@@ -26,6 +26,7 @@ view Page() {
       <Scenery layer={:dunes} hour={game.level.hour}/>
       <Stage/>
       <Panel/>
+      if game.is_traveling { <p class="waiting" role="status">"Crossing the dunes…"</p> }
     </div>
     <Sheets/>
     <toasts.ToastList/>

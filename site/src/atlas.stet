@@ -1,4 +1,5 @@
 // The map, from which any desert can be chosen.
+import ./beyond { Beyond }
 import ./game
 import ./miniature { Miniature }
 import ./rules/journey { Hour, Level, levels }
@@ -8,6 +9,7 @@ import ./stars { Stars }
 
 pub view Atlas(on.choose) {
   <p class="total">"{game.logbook.total_stars()} of {most_stars * levels.size} stars"</p>
+  <Beyond on.choose={on.choose()}/>
   for hour in Hour.all {
     <section>
       <h3>{hour.title}</h3>

@@ -2,8 +2,9 @@
 import router
 import storage
 import widgets/toasts
+import ./errands
 import ./rules/grid { Direction }
-import ./rules/journey { levels }
+import ./rules/journey { Level, levels }
 import ./rules/logbook { Logbook }
 import ./rules/place { Place }
 import ./rules/scene { Refusal }
@@ -19,6 +20,9 @@ pub var walk = Walk(@level.desert)
 // Why the player's last step was refused, if it was.
 pub var refusal: Refusal? = none
 
+// Whether the address names a desert that's still being searched for.
+pub live is_traveling = router.query("desert") is some(name) and Place.named(name) != @place
+
 pub live outcome = @walk.now().outcome()
 
 // The address says which desert is open, so links, bookmarks and Back all work.
@@ -26,25 +30,32 @@ task follow_address {
   restart on router.query("desert")
 
   name = router.query("desert") else return router.replace(@logbook.bookmark().link())
-  if Place.named(name) is some(wanted) {
-    open(wanted)
+  wanted = Place.named(name) else return turn_back()
+
+  // The journey's deserts are ready, and needn't wait for a worker to start.
+  found = if wanted is :journey(_) {
+    wanted.level()
   } else {
-    toasts.show("That link doesn't lead to a desert.", kind: :warning)
-    router.replace(@logbook.bookmark().link())
+    await errands.run(() => wanted.level())
   }
+
+  open(wanted, found)
 }
 
-fn open(wanted: Place) {
-  @place = wanted
-  @level = match wanted {
-    :journey(stop) => levels[stop - 1]
-  }
+fn turn_back() {
+  toasts.show("That link doesn't lead to a desert.", kind: :warning)
+  router.replace(@logbook.bookmark().link())
+}
 
+fn open(wanted: Place, take found: Level) {
+  @place = wanted
+  @level = found
   @walk = Walk(@level.desert)
   @refusal = none
 }
 
 pub fn step(direction: Direction) {
+  if @is_traveling { return }
   @refusal = @walk.now().refusal(direction)
   if @refusal is not none { return }
   @walk.step(direction)

@@ -59,3 +59,14 @@ test "the game can be played when what was saved is damaged, and nothing more ca
   walk(tab, "EEEE")
   expect tab.is_visible("Water, at last") and tab.is_visible("Next desert")
 }
+
+test "the journey leads on into the wilds, and going Back calls off the search" {
+  tab = open_game("/?desert=20")
+  walk(tab, "WWWSSESEENNNENWWESSSSEWWWNWNN")
+  tab.click("Next desert")
+  expect tab.is_visible("Crossing the dunes…")
+  tab.back()
+  wait(1s)
+  expect text_of(tab, ".titles h2") == "The Last Oasis 20 of 20"
+  expect not tab.is_visible("Crossing the dunes…")
+}

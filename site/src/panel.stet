@@ -72,9 +72,7 @@ view Help() {
 }
 
 view Onward() {
-  next = game.place.next() else return
-
-  <a class="button primary" href={next.link()} autofocus>
+  <a class="button primary" href={game.place.next().link()} autofocus>
     "Next desert"<Icon name={icons.arrow_right}/>
   </a>
 }

@@ -1,30 +1,56 @@
 // Which desert is being played, and the name that it has in a link.
-import ./journey { levels }
+import time { Date }
+import ./journey { Level, levels }
+import ./wilds
 
 // The journey's deserts are numbered from 1.
 pub type Stop = Int where 1 <= it <= levels.size
 
-pub type Place = journey(Stop)
+pub const wild_count = 999_999
+pub type Seed = Int where 1 <= it <= wild_count
+
+pub type Place = journey(Stop) | wild(Seed) | daily(Date)
 
 pub fn Place.name(self) -> Text {
   match self {
     :journey(stop) => "{stop}"
+    :wild(seed) => "wild-{seed}"
+    :daily(date) => "{date}"
   }
 }
 
-pub fn Place.named(name: Str) -> Place? { :journey(try Stop.of(try name.to_int())) }
+pub fn Place.named(name: Str) -> Place? {
+  if name.strip_prefix("wild-") is some(seed) { return :wild(try Seed.of(try seed.to_int())) }
+  if Date.parse(name) is some(date) { return :daily(date) }
+  :journey(try Stop.of(try name.to_int()))
+}
 
 pub fn Place.link(self) -> Href { "?desert={@name()}" }
 
-// Where to go after this one.
-pub fn Place.next(self) -> Place? {
+// Off the journey this takes a search, which may last a second or so.
+pub fn Place.level(self) -> Level {
   match self {
-    :journey(stop) => :journey(try Stop.of(stop + 1))
+    :journey(stop) => levels[stop - 1]
+    :wild(seed) => wilds.level(seed)
+    :daily(date) => wilds.level(seed_of(date))
+  }
+}
+
+fn seed_of(date: Date) -> Int { date.year * 10_000 + date.month * 100 + date.day }
+
+// Every way leads into the wilds in the end.
+pub fn Place.next(self) -> Place {
+  match self {
+    :journey(stop) => :journey(Stop.of(stop + 1) else return :wild(1))
+    :wild(seed) => :wild(seed % wild_count + 1)
+    :daily(date) => :wild(seed_of(date).floor_mod(wild_count) + 1)
   }
 }
 
 pub fn Place.caption(self) -> Text {
   match self {
     :journey(stop) => "{stop} of {levels.size}"
+    :wild(seed) => "Uncharted no. {seed}"
+    :daily(date) => "Desert of {date}"
   }
 }

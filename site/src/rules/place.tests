@@ -2,5 +2,16 @@ test "a place is found again by its name" (place: Place) {
   expect Place.named(place.name()) == place
 }
 
-expect Place.named(each("", "0", "21", "-1", "first")) is none
+expect Place.named(each("", "0", "21", "-1", "first", "wild-0", "wild-1000000", "2027-02-30"))
+  is none
+
 expect Place.journey(19).next() == Place.journey(20)
+expect Place.journey(20).next() == Place.wild(1) and Place.wild(wild_count).next() == Place.wild(1)
+
+// If this changes, then links that people have shared lead somewhere else.
+test "a wild desert stays as it was" {
+  level = Place.wild(3).level()
+  expect level.title == "The Singing Waste" and level.desert.route.size == 11
+  corners = level.desert.start.things.map(thing => (thing.area.left, thing.area.top))
+  expect corners == [(4, 4), (1, 4), (2, 4), (5, 4), (6, 2), (3, 5), (2, 1)]
+}

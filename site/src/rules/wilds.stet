@@ -2,6 +2,7 @@
 import random { Rng }
 import ./desert { Desert }
 import ./grid { Area, Cell }
+import ./journey { Hour, Level }
 import ./provision { provision }
 import ./scene { Scene }
 import ./things { Kind, Thing }
@@ -13,8 +14,20 @@ const most_water = 20
 // It's quicker to scatter things again than to search one layout for long.
 const patience = 1500
 
+const moods = ["Whispering", "Amber", "Forgotten", "Singing", "Patient", "Glass", "Crooked"]
+const lands = ["Flats", "Reach", "Basin", "Waste", "Hollow", "Sands", "Crossing", "Pan", "Mile"]
+
 // A seed always gives the same desert, so a link to one can be shared.
-pub fn discover(seed: Int) -> Desert {
+pub fn level(seed: Int) -> Level {
+  Level {
+    hour: Hour.all[seed.floor_mod(Hour.all.size)],
+    title: "The {moods[seed.floor_mod(moods.size)]} {lands[seed.floor_mod(lands.size)]}",
+    note: "Nobody has charted this desert, but there is a way to the water.",
+    desert: discover(seed),
+  }
+}
+
+fn discover(seed: Int) -> Desert {
   var rng = random.new(seed)
   loop {
     desert = provision(scatter(edit rng), patience) else continue

@@ -1,0 +1,41 @@
+import test_tabs { BrowserTab, css, wait }
+import time
+import ./player { open_game, text_of }
+
+with test_tabs
+
+fn step_as_hinted(tab: BrowserTab) {
+  tab.press("h")
+  wait(100ms)
+  (_, some(rest)) = text_of(tab, ".report").cut(' ') else panic("there's no hint")
+  tab.click("Step {rest.cut('.').0}")
+}
+
+test "today's desert can be crossed by following its hints, and the map remembers that" {
+  set_time_limit(120s)
+  tab = open_game()
+  tab.click("Map")
+  tab.click(css("strong", text: "Today's desert"))
+  wait(100ms)
+  expect tab.address() == "/?desert={time.date(Clock.now())}"
+  var step_count = 0
+  while not tab.is_visible("Water, at last") {
+    step_as_hinted(tab)
+    step_count += 1
+  }
+
+  expect text_of(tab, ".verdict") == "You took {step_count} steps. There's no shorter way."
+  tab.click("Map")
+  expect tab.is_visible("Crossed in {step_count} steps")
+  expect text_of(tab, ".total") == "0 of 60 stars"
+}
+
+test "an uncharted desert's link gives a friend the same desert" {
+  set_time_limit(120s)
+  tab = open_game()
+  tab.click("Map")
+  tab.click(css("strong", text: "Uncharted desert"))
+  wait(100ms)
+  expect text_of(tab, ".titles small").starts_with("Uncharted no. ")
+  expect open_game(tab.address()).name_of(css("#desert")) == tab.name_of(css("#desert"))
+}
