@@ -24,6 +24,7 @@ const spare_keys: List<Command<Order>> = [
   Command { id: Order.step(:south), label: "Step south", keys: "s" },
   Command { id: Order.step(:east), label: "Step east", keys: "d" },
   Command { id: Order.undo, label: "Undo", keys: "mod+z" },
+  Command { id: Order.open(:primer), label: "How to play", keys: "?" },
 ]
 
 var listener = shortcuts.Listener()

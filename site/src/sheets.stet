@@ -2,9 +2,11 @@
 import icons { Icon }
 import widgets/dialog
 import ./atlas { Atlas }
+import ./primer { Primer }
 
 pub table Sheet | title: Str {
   map           | "The journey"
+  primer        | "How to play"
 }
 
 var shown: Sheet? = none
@@ -21,6 +23,7 @@ pub view Sheets() {
       </header>
       match sheet {
         :map => <Atlas on.choose={close()}/>
+        :primer => <Primer/>
       }
     </dialog.Dialog>
   }

@@ -1,11 +1,35 @@
 // The buttons in the corner of the sky.
+import browser
 import icons { Icon }
+import router
+import widgets/toasts
 import ./sheets
+
+action share() {
+  skip if running
+
+  if await Clipboard.write("{window.origin}{router.url}") {
+    toasts.show("A link to this desert has been copied.", kind: :success)
+  } else {
+    toasts.show("The link couldn't be copied, but it's in the address bar.", kind: :warning)
+  }
+}
 
 pub view Tools() {
   <nav class="tools" aria-label="Game">
     <button aria-label="Map" data-tip="Map" data-tip-keys="M" on.click={sheets.open(:map)}>
       <Icon name={icons.map}/><span class="wide-only">"Map"</span>
+    </button>
+    <button aria-label="Copy a link" data-tip="Copy a link to this desert" on.click={share()}>
+      <Icon name={icons.link}/>
+    </button>
+    <button
+      aria-label="How to play"
+      data-tip="How to play"
+      data-tip-keys="?"
+      on.click={sheets.open(:primer)}
+    >
+      <Icon name={icons.circle_question_mark}/>
     </button>
   </nav>
 }

@@ -27,7 +27,7 @@ pub fn Place.named(name: Str) -> Place? {
 
 pub fn Place.link(self) -> Href { "?desert={@name()}" }
 
-// Off the journey this takes a search, which may last a second or so.
+// Off the journey this takes a search, which may last a few seconds.
 pub fn Place.level(self) -> Level {
   match self {
     :journey(stop) => levels[stop - 1]

@@ -1,0 +1,23 @@
+import test_tabs { css }
+import ./player { open_game, text_of, walk }
+
+with test_tabs
+
+test "the rules open over a walk, and the keys work again once they're closed" {
+  tab = open_game()
+  walk(tab, "E")
+  tab.press("?")
+  expect tab.is_visible("Mirages keep their distance") and tab.count(css(".miniature")) == 6
+  expect tab.has_text(css("dialog"), "a well gives back 5 the first time")
+  tab.press("r")
+  tab.press("escape")
+  walk(tab, "E")
+  expect text_of(tab, ".canteen") == "7 sips left"
+}
+
+test "the link that's copied names the open desert" {
+  tab = open_game("/?desert=12")
+  tab.click("Copy a link")
+  expect tab.copied() is some(link) and link.starts_with("http") and link.ends_with("/?desert=12")
+  expect tab.is_visible("A link to this desert has been copied.")
+}
