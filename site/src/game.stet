@@ -3,12 +3,14 @@ import router
 import storage
 import widgets/toasts
 import ./errands
+import ./rules/cue { cue_for }
 import ./rules/grid { Direction }
 import ./rules/journey { Level, levels }
 import ./rules/logbook { Logbook }
 import ./rules/place { Place }
 import ./rules/scene { Refusal }
 import ./rules/walk { Walk }
+import ./sounds
 
 live saved = storage.slot("corner-the-mirage.logbook", Logbook {})
 pub live logbook = @saved.value
@@ -57,8 +59,9 @@ fn open(wanted: Place, take found: Level) {
 pub fn step(direction: Direction) {
   if @is_traveling { return }
   @refusal = @walk.now().refusal(direction)
-  if @refusal is not none { return }
+  if @refusal is not none { return sounds.play(:refusal) }
   @walk.step(direction)
+  sounds.play(cue_for(@walk))
   if @outcome == :arrived { record(@place.name(), @walk) }
 }
 

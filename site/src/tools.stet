@@ -4,6 +4,7 @@ import icons { Icon }
 import router
 import widgets/toasts
 import ./sheets
+import ./sounds
 
 action share() {
   skip if running
@@ -22,6 +23,14 @@ pub view Tools() {
     </button>
     <button aria-label="Copy a link" data-tip="Copy a link to this desert" on.click={share()}>
       <Icon name={icons.link}/>
+    </button>
+    <button
+      aria-label="Sound"
+      data-tip="Sound"
+      aria-pressed={not sounds.is_muted}
+      on.click={sounds.toggle()}
+    >
+      <Icon name={if sounds.is_muted { icons.volume_x } else { icons.volume_2 }}/>
     </button>
     <button
       aria-label="How to play"

@@ -21,3 +21,11 @@ test "the link that's copied names the open desert" {
   expect tab.copied() is some(link) and link.starts_with("http") and link.ends_with("/?desert=12")
   expect tab.is_visible("A link to this desert has been copied.")
 }
+
+test "turning the sound off is remembered" {
+  tab = open_game()
+  expect tab.attribute("Sound", "aria-pressed") == "true"
+  tab.click("Sound")
+  tab.reload()
+  expect tab.attribute("Sound", "aria-pressed") == "false"
+}
