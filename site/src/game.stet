@@ -41,7 +41,7 @@ task follow_address {
     await errands.run(() => wanted.level())
   }
 
-  open(wanted, found)
+  open(wanted, found else return turn_back())
 }
 
 fn turn_back() {

@@ -70,3 +70,12 @@ test "the journey leads on into the wilds, and going Back calls off the search" 
   expect text_of(tab, ".titles h2") == "The Last Oasis 20 of 20"
   expect not tab.is_visible("Crossing the dunes…")
 }
+
+test "a drawing's link opens only if there's a route through it" {
+  tab = open_game("/?desert=drawn-00000000000000t00o00r000000000000000000000")
+  expect text_of(tab, ".titles h2") == "Lines in the Sand Drawn by a player"
+  expect text_of(tab, ".canteen") == "7 sips left"
+  tab.visit("/?desert=drawn-00000000000000t00o000000000000000000000000")
+  wait(300ms)
+  expect tab.is_visible("That link doesn't lead to a desert.") and tab.address() == "/?desert=1"
+}

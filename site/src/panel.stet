@@ -72,7 +72,9 @@ view Help() {
 }
 
 view Onward() {
-  <a class="button primary" href={game.place.next().link()} autofocus>
+  next = game.place.next() else return
+
+  <a class="button primary" href={next.link()} autofocus>
     "Next desert"<Icon name={icons.arrow_right}/>
   </a>
 }

@@ -1,6 +1,7 @@
 // Which desert is being played, and the name that it has in a link.
 import time { Date }
 import ./journey { Level, levels }
+import ./sketch { Sketch }
 import ./wilds
 
 // The journey's deserts are numbered from 1.
@@ -9,41 +10,51 @@ pub type Stop = Int where 1 <= it <= levels.size
 pub const wild_count = 999_999
 pub type Seed = Int where 1 <= it <= wild_count
 
-pub type Place = journey(Stop) | wild(Seed) | daily(Date)
+pub type Place = journey(Stop) | wild(Seed) | daily(Date) | drawn(code: Text)
 
 pub fn Place.name(self) -> Text {
   match self {
     :journey(stop) => "{stop}"
     :wild(seed) => "wild-{seed}"
     :daily(date) => "{date}"
+    :drawn(code) => "drawn-{code}"
   }
 }
 
 pub fn Place.named(name: Str) -> Place? {
   if name.strip_prefix("wild-") is some(seed) { return :wild(try Seed.of(try seed.to_int())) }
+  if name.strip_prefix("drawn-") is some(code) { return :drawn(code) }
   if Date.parse(name) is some(date) { return :daily(date) }
   :journey(try Stop.of(try name.to_int()))
 }
 
 pub fn Place.link(self) -> Href { "?desert={@name()}" }
 
-// Off the journey this takes a search, which may last a few seconds.
-pub fn Place.level(self) -> Level {
+// Off the journey this takes a search, which may last a few seconds. A drawing gives none if it's
+// faulty, or if no route through it is found.
+pub fn Place.level(self) -> Level? {
   match self {
     :journey(stop) => levels[stop - 1]
     :wild(seed) => wilds.level(seed)
     :daily(date) => wilds.level(seed_of(date))
+    :drawn(code) => Level {
+      hour: :dusk,
+      title: "Lines in the Sand",
+      note: "Someone drew this desert by hand. There is a way to the water.",
+      desert: try (try Sketch.read(code)).desert(),
+    }
   }
 }
 
 fn seed_of(date: Date) -> Int { date.year * 10_000 + date.month * 100 + date.day }
 
-// Every way leads into the wilds in the end.
-pub fn Place.next(self) -> Place {
+// The journey leads on into the wilds, and nothing follows a drawing.
+pub fn Place.next(self) -> Place? {
   match self {
     :journey(stop) => :journey(Stop.of(stop + 1) else return :wild(1))
     :wild(seed) => :wild(seed % wild_count + 1)
     :daily(date) => :wild(seed_of(date).floor_mod(wild_count) + 1)
+    :drawn(_) => none
   }
 }
 
@@ -52,5 +63,6 @@ pub fn Place.caption(self) -> Text {
     :journey(stop) => "{stop} of {levels.size}"
     :wild(seed) => "Uncharted no. {seed}"
     :daily(date) => "Desert of {date}"
+    :drawn(_) => "Drawn by a player"
   }
 }

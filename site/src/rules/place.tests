@@ -10,7 +10,7 @@ expect Place.journey(20).next() == Place.wild(1) and Place.wild(wild_count).next
 
 // If this changes, then links that people have shared lead somewhere else.
 test "a wild desert stays as it was" {
-  level = Place.wild(3).level()
+  level = Place.wild(3).level() else panic("every seed has a desert")
   expect level.title == "The Singing Waste" and level.desert.route.size == 11
   corners = level.desert.start.things.map(thing => (thing.area.left, thing.area.top))
   expect corners == [(4, 4), (1, 4), (2, 4), (5, 4), (6, 2), (3, 5), (2, 1)]

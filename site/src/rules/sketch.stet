@@ -1,0 +1,73 @@
+// A desert that a player has drawn. Its code has a letter for each cell, and goes in a link.
+import ./chart
+import ./desert { Desert }
+import ./grid { Area, Cell }
+import ./provision { provision }
+import ./scene { Scene }
+
+pub table Piece | label: Str    | letter: Char | mark: Char {
+  rock          | "Rock"        | 'r'          | '#'
+  palm          | "Palm"        | 'p'          | 'p'
+  well          | "Well"        | 'w'          | 'w'
+  wall_across   | "Wall across" | 'a'          | '-'
+  wall_down     | "Wall down"   | 'd'          | '|'
+  oasis         | "Oasis"       | 'o'          | 'o'
+  traveler      | "Traveler"    | 't'          | '@'
+  bare          | "Bare ground" | '0'          | '.'
+}
+
+pub const ground = Area.at(Cell { x: 0, y: 0 }, width: 7, height: 6)
+
+// These keep the search for a route to a few seconds, whatever a link holds.
+pub const most_things = 12
+pub const most_water = 30
+const patience = 30_000
+
+pub type Sketch { pieces: List<Piece>, pub readonly scene: Scene }
+
+pub type Objection = garbled | occupied | within_reach | crowded
+
+fn Sketch.of(take pieces: List<Piece>) -> Sketch {
+  if pieces.size != ground.cells().size { fail Objection.garbled }
+  for needed in [Piece.oasis, Piece.traveler] {
+    if pieces.count(piece => piece == needed) != 1 { fail Objection.occupied }
+  }
+
+  rows = pieces.chunks(ground.width()).map(row => row.map(piece => "{piece.mark}").join(" "))
+  scene = chart.read_scene(rows.join("\n"), most_water) else fail Objection.within_reach
+  if scene.things.size > most_things { fail Objection.crowded }
+  Sketch { pieces, scene }
+}
+
+pub fn Sketch.read(code: Str) -> Sketch? {
+  var pieces = List<Piece>()
+  for letter in code.chars {
+    pieces.push(try Piece.all.first_where(it => it.letter == letter))
+  }
+
+  Sketch.of(pieces) catch _ { return none }
+}
+
+pub fn Sketch.code(self) -> Text { @pieces.map(piece => "{piece.letter}").join("") }
+
+pub fn Sketch.starter() -> Sketch {
+  code = ["0000000", "0000000", "t00o000", "000000r", "0000000", "0000000"].join("")
+  Sketch.read(code) else panic("the starter is faulty")
+}
+
+pub fn Sketch.at(self, cell: Cell) -> Piece { @pieces[position_of(cell)] }
+
+fn position_of(cell: Cell) -> Int { cell.y * ground.width() + cell.x }
+
+// There's one traveler and one oasis, so those are moved. Any other piece is added, or taken away
+// if it's there already.
+pub fn Sketch.after_placing(self, piece: Piece, cell: Cell) -> Sketch {
+  is_unique = piece is :oasis | :traveler
+  var pieces =
+    @pieces.map(old_piece => if is_unique and old_piece == piece { :bare } else { old_piece })
+  pieces[position_of(cell)] = if @at(cell) == piece and not is_unique { :bare } else { piece }
+  Sketch.of(pieces)
+}
+
+// Returns none if no route is found.
+pub fn Sketch.desert(self) -> Desert? { provision(@scene, patience) }

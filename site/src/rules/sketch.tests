@@ -1,0 +1,34 @@
+fn placed(piece: Piece, x: Int, y: Int) -> Sketch {
+  Sketch.starter().after_placing(piece, Cell { x, y })
+}
+
+expect Sketch.starter().desert()?.route.size == 5
+expect placed(:rock, 6, 3).desert() is none
+expect placed(:oasis, 4, 3).code() == "00000000000000t0000000000o0r00000000000000"
+expect placed(:oasis, 3, 2) == Sketch.starter()
+expect placed(:palm, 3, 2) fails Objection.occupied
+expect placed(:traveler, 3, 2) fails Objection.occupied
+expect placed(:palm, 1, 2) fails Objection.within_reach
+expect placed(:rock, 1, 2).at(Cell { x: 1, y: 2 }) == :rock
+
+test "wall pieces in a line make one wall" {
+  sketch = placed(:wall_down, 5, 0).after_placing(:wall_down, Cell { x: 5, y: 1 })
+  expect sketch.scene.things[0].area == Area { left: 5, top: 0, right: 5, bottom: 1 }
+}
+
+test "a code is refused if it's cut short, misspelled, crowded, or lacks a traveler or an oasis" {
+  code = Sketch.starter().code()
+  expect Sketch.read(each("", "to")) is none
+  for (from, to) in [("r", ""), ("r", "é"), ("r", "o"), ("t", "0"), ("o", "0"), ("0", "r")] {
+    expect Sketch.read(code.replace(from, to)) is none
+  }
+}
+
+test "whatever is drawn can be read back from its code" (placings: List<(Piece, u8)>) {
+  var sketch = Sketch.starter()
+  for (piece, at) in placings {
+    sketch = sketch.after_placing(piece, ground.cells()[Int(at) % 42]) catch _ { continue }
+  }
+
+  expect Sketch.read(sketch.code()) == sketch
+}
