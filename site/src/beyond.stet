@@ -5,6 +5,7 @@ import router
 import time
 import ./game
 import ./rules/place { Place, wild_count }
+import ./sheets
 
 pub view Beyond(on.choose) {
   var today = Place.daily(locale.local_date(Clock.now()) else time.date(Clock.now()))
@@ -29,6 +30,11 @@ pub view Beyond(on.choose) {
       <Icon name={icons.dices}/>
       <strong>"Uncharted desert"</strong>
       <small>"A new one every time"</small>
+    </button>
+    <button on.click={sheets.open(:easel)}>
+      <Icon name={icons.pencil}/>
+      <strong>"Draw your own"</strong>
+      <small>"And send it to a friend"</small>
     </button>
   </div>
 }

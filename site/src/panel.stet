@@ -5,6 +5,7 @@ import ./pad { Pad }
 import ./rules/logbook { stars_for }
 import ./rules/words
 import ./scout
+import ./sheets
 import ./stars { Stars }
 
 pub view Panel() {
@@ -72,9 +73,13 @@ view Help() {
 }
 
 view Onward() {
-  next = game.place.next() else return
-
-  <a class="button primary" href={next.link()} autofocus>
-    "Next desert"<Icon name={icons.arrow_right}/>
-  </a>
+  if game.place.next() is some(next) {
+    <a class="button primary" href={next.link()} autofocus>
+      "Next desert"<Icon name={icons.arrow_right}/>
+    </a>
+  } else {
+    <button class="primary" autofocus on.click={sheets.open(:easel)}>
+      <Icon name={icons.pencil}/>"Draw your own"
+    </button>
+  }
 }

@@ -9,6 +9,6 @@
   color: var(--cream);
 }
 
-.primer { width: min(100% - 1rem, 46rem) }
+.leaf-primer, .leaf-easel { width: min(100% - 1rem, 46rem) }
 header { display: flex; align-items: center; justify-content: space-between }
 h2 { margin: 0; font-size: 1.7rem; font-weight: 500 }

@@ -2,11 +2,13 @@
 import icons { Icon }
 import widgets/dialog
 import ./atlas { Atlas }
+import ./easel { Easel }
 import ./primer { Primer }
 
 pub table Sheet | title: Str {
   map           | "The journey"
   primer        | "How to play"
+  easel         | "Draw your own"
 }
 
 var shown: Sheet? = none
@@ -16,7 +18,12 @@ fn close() { @shown = none }
 
 pub view Sheets() {
   if @shown is some(sheet) {
-    <dialog.Dialog class="leaf {sheet.name}" aria-label={sheet.title} on.close={close()}>
+    <dialog.Dialog
+      class="leaf leaf-{sheet.name}"
+      key={sheet.name}
+      aria-label={sheet.title}
+      on.close={close()}
+    >
       <header>
         <h2>{sheet.title}</h2>
         <button class="icon" aria-label="Close" on.click={close()}><Icon name={icons.x}/></button>
@@ -24,6 +31,7 @@ pub view Sheets() {
       match sheet {
         :map => <Atlas on.choose={close()}/>
         :primer => <Primer/>
+        :easel => <Easel on.play={close()}/>
       }
     </dialog.Dialog>
   }

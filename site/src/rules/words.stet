@@ -1,7 +1,9 @@
 // Puts a walk into words, for the status line and for screen readers.
+import ./desert { Desert }
 import ./grid { Area }
 import ./hint { Hint }
 import ./scene { Refusal, Scene, sips_in_a_well }
+import ./sketch { Objection, most_things }
 import ./things { Kind, Thing }
 import ./walk { Walk }
 
@@ -39,6 +41,19 @@ pub fn advice(hint: Hint, walk: Walk) -> Text {
 
   direction = hint.rest.route.first() else return ""
   "Go {direction.name}. You can be at the oasis in {steps(hint.rest.route.size)}."
+}
+
+pub fn prospectus(desert: Desert) -> Text {
+  "The shortest route is {steps(desert.route.size)}, and the canteen will hold {desert.start.water}."
+}
+
+pub fn objection(refused: Objection) -> Text {
+  match refused {
+    :garbled => "That drawing can't be read."
+    :occupied => "Move the oasis or the traveler out of the way first."
+    :within_reach => "A mirage can't start within arm's reach of the traveler."
+    :crowded => "A desert has room for only {most_things} things."
+  }
 }
 
 fn steps(count: Int) -> Text { count.with_noun("step", "steps") }

@@ -1,0 +1,93 @@
+// Where a player draws a desert of their own. It can be played once a route has been found.
+import icons { Icon }
+import storage
+import widgets/toasts
+import ./board { Board }
+import ./errands
+import ./rules/desert { Desert }
+import ./rules/grid { Cell }
+import ./rules/place { Place }
+import ./rules/sketch { Objection, Piece, Sketch }
+import ./rules/words
+
+live saved = storage.slot("corner-the-mirage.sketch", "")
+live sketch = Sketch.read(@saved.value) else Sketch.starter()
+
+action start_over() {
+  overlap if running
+
+  wiped = @sketch
+  @saved.set(Sketch.starter().code())
+  if await toasts.show_with_button("The drawing was wiped.", "Bring it back") {
+    @saved.set(wiped.code())
+  }
+}
+
+type Trial = searching | passed(Desert) | failed
+
+pub view Easel(on.play) {
+  var piece = Piece.rock
+  var objection: Objection? = none
+  var trial = Trial.searching
+
+  task try_out {
+    restart on @sketch
+
+    @objection = none
+    @trial = :searching
+    drawn = @sketch
+    @trial = match await errands.run(() => drawn.desert()) {
+      some(desert) => :passed(desert)
+      none => :failed
+    }
+  }
+
+  fn put(cell: Cell) {
+    changed = @sketch.after_placing(@piece, cell) catch refused {
+      @objection = refused
+      return
+    }
+
+    @objection = none
+    @saved.set(changed.code())
+  }
+
+  <p class="lead">"Choose a piece, then a cell. Wall pieces in a line join up."</p>
+  <div class="easel">
+    <Palette piece={edit @piece}/>
+    <Board sketch={@sketch} on.pick={put(value)}/>
+  </div>
+  <div class="outcome">
+    <Finding trial={@trial} objection={@objection}/>
+    <button disabled={@sketch == Sketch.starter()} on.click={start_over()}>"Start over"</button>
+    if @trial is :passed(_) {
+      <a class="button primary" href={Place.drawn(@sketch.code()).link()} on.click={on.play()}>
+        "Play it"<Icon name={icons.arrow_right}/>
+      </a>
+    } else {
+      <button class="primary" disabled>"Play it"<Icon name={icons.arrow_right}/></button>
+    }
+  </div>
+}
+
+view Palette(edit piece: Piece) {
+  <div class="pieces" role="group" aria-label="What to place">
+    for choice in Piece.all {
+      <button aria-pressed={choice == @piece} on.click={@piece = choice}>{choice.label}</button>
+    }
+  </div>
+}
+
+view Finding(trial: Trial, objection: Objection?) {
+  <p class="finding" role="status" class.warning={objection is not none or trial == :failed}>
+    if objection is some(refused) {
+      {words.objection(refused)}
+    } else {
+      match trial {
+        :searching => "Looking for a route…"
+        :passed(desert) => "{words.prospectus(desert)}"
+        :failed => "No route was found. Is there anything to back the oasis against?"
+      }
+    }
+  </p>
+}
