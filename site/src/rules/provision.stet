@@ -9,8 +9,15 @@ pub const spare_sips = 3
 // The search may use all of the water in `layout`. The desert is given just enough that its route
 // never leaves less than the spare sips.
 pub fn provision(layout: Scene, patience: Int) -> Desert? {
+  // With more water than the search had, a shorter route might open up.
+  claim if result is some(desert) { desert.start.water <= layout.water }
+  claim if result is some(desert) {
+    desert.start.things == layout.things and desert.start.traveler == layout.traveler
+  }
+
   :route(route) = shortest_route(layout, patience) else return none
   water = layout.water - lowest_water(layout, route) + spare_sips
+  if water > layout.water { return none }
   Desert(try Scene(layout.ground, layout.traveler, layout.things, water), route)
 }
 

@@ -8,3 +8,8 @@ expect water_for("@ . . o . .") is none
 test "a well on the way leaves only the steps before it to pack for" {
   expect water_for(". . w # . . . .\n@ . . . . . o #") == 1 + spare_sips
 }
+
+test "a desert never gets more water than was searched with" {
+  expect provision(scene_of("@ . . o . #", water: 6), 1000)?.start.water == 6
+  expect provision(scene_of("@ . . o . #", water: 5), 1000) is none
+}
