@@ -14,7 +14,7 @@
 /* The sky and the land fill the window, each with its scenery behind it. */
 .game {
   display: grid;
-  grid-template: clamp(8rem, 18dvh, 13rem) 1fr / minmax(0, 1fr);
+  grid-template: minmax(clamp(8rem, 18dvh, 13rem), auto) 1fr / minmax(0, 1fr);
   min-height: 100dvh;
   color: var(--cream);
 }
@@ -36,7 +36,8 @@ h2, h3 { font-family: var(--font-heading); letter-spacing: 0 }
 }
 
 .traveling :is(.stage, .panel, .canteen, .titles h2) { visibility: hidden }
-.waiting { position: absolute; inset: 35% 0 auto; text-align: center; font: 2rem var(--font-heading); text-shadow: 0 2px 12px #2a1028 }
+.waiting { position: absolute; inset: 35% 0 auto; text-align: center; font: 2rem var(--font-heading); text-shadow: 0 2px 12px #2a1028; animation: waver 0.9s infinite alternate }
+@keyframes waver { to { opacity: 0.5 } }
 
 .titles { grid-area: titles }
 .titles h1 { margin: 0; font: 600 0.75rem var(--font-sans); letter-spacing: 0.2em; text-transform: uppercase; color: var(--gold) }
@@ -49,4 +50,13 @@ button { touch-action: manipulation }
 
 @media (width < 40rem) {
   .sky { grid-template: "titles tools" "canteen canteen" / 1fr auto; column-gap: 0.4rem; padding: 0.75rem 0.8rem 0 }
+  .titles h1 { font-size: 0.65rem; letter-spacing: 0.12em }
+}
+
+/* On a phone that's held sideways, the panel goes beside the desert. */
+@media (height < 32rem) and (width >= 40rem) {
+  .game { grid-template-rows: auto 1fr }
+  .sky { padding: 0.4rem 1rem 0.6rem }
+  .titles h1 { font-size: 0.65rem }
+  .land { grid-template: minmax(12rem, 1fr) / minmax(0, 1fr) 21rem }
 }

@@ -68,3 +68,15 @@ test "the desert turns green on arrival, and back to clay if that's undone" {
   expect color_at(tab, 3.0, 1.0).g < color_at(tab, 3.0, 1.0).r
   expect row_seen(tab, 2) == ". . . @ . o #"
 }
+
+test "the whole game fits on a phone, whichever way it's held" {
+  (width, height) = each((360, 640), (780, 360))
+  tab = open_game("/?desert=18")
+  tab.resize(width, height)
+  wait(200ms)
+  expect not tab.overflows_horizontally(css("html"))
+  for part in [".canteen", ".tools", "#desert", ".panel"] {
+    box = tab.bounding_box(css(part))
+    expect box.y + box.height <= F64(height)
+  }
+}

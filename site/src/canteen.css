@@ -2,7 +2,7 @@
 .canteen.low { --water: #ffb08a }
 p { margin: 0; white-space: nowrap; line-height: 1 }
 strong { font: 700 2.1rem/1 var(--font-heading); color: var(--water) }
-.drops { display: flex; gap: 6px }
+.drops { display: flex; flex-wrap: wrap; gap: 6px; max-width: 45vw }
 
 .drop {
   width: 13px;
@@ -23,6 +23,6 @@ strong { font: 700 2.1rem/1 var(--font-heading); color: var(--water) }
 }
 
 @media (width < 40rem) {
-  .canteen { display: flex; align-items: center; gap: 0.6rem }
-  .drops { flex-wrap: wrap }
+  .canteen { display: flex; justify-self: start; align-items: center; gap: 0.6rem; padding: 0.35rem 0.8rem; border-radius: 1.1rem; background: var(--panel) }
+  .drops { max-width: none }
 }

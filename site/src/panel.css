@@ -22,10 +22,14 @@ h2 { display: flex; align-items: center; gap: 0.7rem; font-size: 1.5rem }
 .buttons { display: flex; gap: 0.5rem }
 .buttons > * { min-height: 2.75rem }
 
-@media (width < 40rem) {
+@media (width < 54rem), (height < 32rem) {
   .panel { flex-wrap: wrap; justify-content: space-between; gap: 0.4rem; margin-bottom: 0.5rem; padding: 0.6rem 0.8rem }
   .words { flex-basis: 100%; min-height: 5.75rem }
   .note { font-size: 1.05rem }
   .buttons { flex: 1; align-items: center; gap: 0.3rem; min-height: 5.5rem }
-  .buttons > * { flex: 1; flex-direction: column; gap: 0.2rem; height: 4rem; padding-inline: 0.2rem }
+  .buttons > * { flex: 1; flex-direction: column; gap: 0.2rem; height: 4rem; padding-inline: 0.2rem; white-space: nowrap }
+}
+
+@media (height < 32rem) and (width >= 40rem) {
+  .panel { align-self: center; margin-block: 0.5rem }
 }
