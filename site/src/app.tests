@@ -80,3 +80,19 @@ test "the whole game fits on a phone, whichever way it's held" {
     expect box.y + box.height <= F64(height)
   }
 }
+
+test "a well fills the canteen once, and undoing that step empties it again" {
+  tab = open_game("/?desert=11")
+  walk(tab, "SWWW")
+  expect text_of(tab, ".report") == "You turn a well solid, and draw 5 sips."
+  expect text_of(tab, ".canteen") == "8 sips left" and tab.count(css(".drop.full")) == 8
+  walk(tab, "NS")
+  expect text_of(tab, ".canteen") == "6 sips left"
+  for _ in 0..3 { tab.press("z") }
+  expect text_of(tab, ".canteen") == "4 sips left"
+}
+
+test "pressing things at random breaks nothing" {
+  set_time_limit(180s)
+  open_game("/?desert=13").run_random_steps(80)
+}

@@ -3,12 +3,12 @@ import ./beyond { Beyond }
 import ./game
 import ./miniature { Miniature }
 import ./rules/journey { Hour, Level, levels }
-import ./rules/logbook { most_stars }
 import ./rules/place { Place, Stop }
+import ./rules/words
 import ./stars { Stars }
 
 pub view Atlas(on.choose) {
-  <p class="total">"{game.logbook.total_stars()} of {most_stars * levels.size} stars"</p>
+  <p class="total">{words.tally(game.logbook)}</p>
   <Beyond on.choose={on.choose()}/>
   for hour in Hour.all {
     <section>

@@ -25,6 +25,7 @@ pub var refusal: Refusal? = none
 // Whether the address names a desert that's still being searched for.
 pub live is_traveling = router.query("desert") is some(name) and Place.named(name) != @place
 
+pub live is_last_stop = @place == :journey(levels.size)
 pub live outcome = @walk.now().outcome()
 
 // The address says which desert is open, so links, bookmarks and Back all work.

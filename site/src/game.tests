@@ -1,5 +1,5 @@
 import test_tabs { css, wait }
-import ./player { open_game, row_seen, text_of, walk }
+import ./player { open_game, press_arrows, row_seen, text_of, walk }
 
 with test_tabs
 
@@ -78,4 +78,20 @@ test "a drawing's link opens only if there's a route through it" {
   tab.visit("/?desert=drawn-00000000000000t00o000000000000000000000000")
   wait(300ms)
   expect tab.is_visible("That link doesn't lead to a desert.") and tab.address() == "/?desert=1"
+}
+
+test "the whole journey can be played from the keyboard, for every star" {
+  set_time_limit(180s)
+  tab = open_game()
+  for level in levels[..levels.size - 1] {
+    press_arrows(tab, level.desert.route)
+    expect tab.is_visible("Water, at last")
+    tab.press("enter")
+  }
+
+  press_arrows(tab, levels[levels.size - 1].desert.route)
+  expect tab.is_visible("The journey's end")
+  expect text_of(tab, ".tally") == "You have 60 of 60 stars, and the wilds go on for ever."
+  tab.visit("/")
+  expect text_of(tab, ".titles h2") == "The Last Oasis 20 of 20"
 }

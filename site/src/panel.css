@@ -18,7 +18,7 @@ p, h2 { margin: 0; line-height: 1.3 }
 p { color: #e3c9b4 }
 h2 { display: flex; align-items: center; gap: 0.7rem; font-size: 1.5rem }
 .note { font: 1.2rem/1.2 var(--font-heading); color: var(--cream) }
-.hint { color: var(--gold) }
+.hint, .tally { color: var(--gold) }
 .buttons { display: flex; gap: 0.5rem }
 .buttons > * { min-height: 2.75rem }
 

@@ -56,10 +56,15 @@ view Report() {
 
 view Arrived() {
   <h2>
-    <span>"Water, at last"</span>
+    <span>
+      if game.is_last_stop { "The journey's end" } else { "Water, at last" }
+    </span>
     <Stars count={stars_for(game.walk.steps.size, game.walk.desert)}/>
   </h2>
   <p class="verdict">{words.verdict(game.walk, game.logbook.best(game.place))}</p>
+  if game.is_last_stop {
+    <p class="tally">"You have {words.tally(game.logbook)}, and the wilds go on for ever."</p>
+  }
 }
 
 view Help() {

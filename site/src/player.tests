@@ -1,5 +1,6 @@
 // Steps and questions that the page tests share.
 import test_tabs { BrowserTab, TestColor, css, open_tab, wait }
+import ./rules/grid { Direction }
 import ./rules/samples { route_of }
 
 // A low frame rate keeps the tests quick.
@@ -33,9 +34,13 @@ fn mark_for(color: TestColor) -> Str {
   if color.r < 140 { "#" } else { "." }
 }
 
-// Presses the arrow keys for a route such as "EEN", and lets the picture settle.
+pub fn press_arrows(tab: BrowserTab, route: [Direction]) {
+  for direction in route { tab.press(["up", "right", "down", "left"][Int(direction)]) }
+}
+
+// Takes a route such as "EEN", and lets the picture settle.
 pub fn walk(tab: BrowserTab, letters: Str) {
-  for direction in route_of(letters) { tab.press(["up", "right", "down", "left"][Int(direction)]) }
+  press_arrows(tab, route_of(letters))
   wait(1s)
 }
 

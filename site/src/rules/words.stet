@@ -2,6 +2,8 @@
 import ./desert { Desert }
 import ./grid { Area }
 import ./hint { Hint }
+import ./journey { levels }
+import ./logbook { Logbook, most_stars }
 import ./scene { Refusal, Scene, sips_in_a_well }
 import ./sketch { Objection, most_things }
 import ./things { Kind, Thing }
@@ -31,6 +33,10 @@ pub fn verdict(walk: Walk, best: Int?) -> Text {
   if taken <= shortest { return "{opening} There's no shorter way." }
   aside = if best is some(fewest) and fewest < taken { " Your best is {fewest}." } else { "" }
   "{opening} It can be done in {shortest}.{aside}"
+}
+
+pub fn tally(logbook: Logbook) -> Text {
+  "{logbook.total_stars()} of {most_stars * levels.size} stars"
 }
 
 pub fn advice(hint: Hint, walk: Walk) -> Text {
