@@ -8,6 +8,9 @@ pub type Desert { pub readonly start: Scene, pub readonly route: List<Direction>
 
 // Returns none unless the route really does reach the oasis.
 pub fn Desert.new(take start: Scene, take route: List<Direction>) -> Desert? {
+  claim (result is not none)
+    == (start.after_route(route) is some(end) and end.outcome() == :arrived)
+
   last = try start.after_route(route)
   if last.outcome() != :arrived { return none }
   Desert { start, route }

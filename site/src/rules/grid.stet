@@ -30,6 +30,11 @@ pub fn Area.has(self, cell: Cell) -> Bool {
 }
 
 pub fn Area.overlaps(self, other: Area) -> Bool {
+  // Areas overlap exactly when they share a cell, and then this corner is one that they share.
+  spec corner = Cell { x: max(@left, other.left), y: max(@top, other.top) }
+  claim if result { @has(corner) and other.has(corner) }
+  claim result or every cell: Cell { not (@has(cell) and other.has(cell)) }
+
   @left <= other.right and other.left <= @right and @top <= other.bottom and other.top <= @bottom
 }
 

@@ -75,9 +75,7 @@ pub fn Scene.after(self, direction: Direction) -> Scene? {
   claim if result is some(next) { mirages_keep_their_distance(self, next, direction) }
   claim if result is some(next) { touch_makes_solid(self, next) }
   claim if result is some(next) { solids_stay(self, next) }
-  claim if result is some(next) {
-    next.water == @water - 1 + sips_in_a_well * (next.solid_count(:well) - @solid_count(:well))
-  }
+  claim if result is some(next) { pays_for_steps(self, next, 1) }
 
   if @refusal(direction) is not none { return none }
   traveler = @traveler.moved(direction)
@@ -120,13 +118,20 @@ spec fn solids_stay(before: Scene, after: Scene) -> Bool {
   }
 }
 
+// Each step costs a sip, and only a well that has turned solid gives any back.
+spec fn pays_for_steps(before: Scene, after: Scene, step_count: Int) -> Bool {
+  new_wells = after.solid_count(:well) - before.solid_count(:well)
+  after.water == before.water - step_count + sips_in_a_well * new_wells
+}
+
 // The scene at the end of a route, or none if any of its steps is refused.
 pub fn Scene.after_route(self, route: [Direction]) -> Scene? {
   claim if result is some(last) { solids_stay(self, last) }
+  claim if result is some(last) { pays_for_steps(self, last, route.size) }
 
   var scene = self
-  for direction in route {
-    invariant solids_stay(self, scene)
+  for taken, direction in route {
+    invariant solids_stay(self, scene) and pays_for_steps(self, scene, taken)
 
     scene = try scene.after(direction)
   }

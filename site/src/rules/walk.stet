@@ -19,6 +19,12 @@ pub fn Walk.now(self) -> read Scene { @scenes[@steps.size] }
 
 // Does nothing if the step is refused.
 pub fn Walk.step(edit self, direction: Direction) {
+  claim if old @now().after(direction) is none {
+    identical(self, old self)
+  } else {
+    @steps == old @steps + [direction] and @desert == old @desert
+  }
+
   next = @now().after(direction) else return
   @steps.push(direction)
   @scenes.push(next)
