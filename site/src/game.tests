@@ -83,6 +83,9 @@ test "a drawing's link opens only if there's a route through it" {
 test "the whole journey can be played from the keyboard, for every star" {
   set_time_limit(180s)
   tab = open_game()
+
+  // A small window is quicker to paint.
+  tab.resize(360, 640)
   for level in levels[..levels.size - 1] {
     press_arrows(tab, level.desert.route)
     expect tab.is_visible("Water, at last")

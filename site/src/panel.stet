@@ -30,7 +30,7 @@ pub view Panel() {
       <button disabled={game.walk.steps.is_empty()} on.click={game.restart()}>
         <Icon name={icons.rotate_ccw}/>"Restart"
       </button>
-      if game.outcome == :arrived { <Onward/> } else { <Help/> }
+      if game.outcome == :arrived { <Onward/> } else { <HintButton/> }
     </div>
     if game.outcome == :walking { <Pad/> }
   </footer>
@@ -67,7 +67,7 @@ view Arrived() {
   }
 }
 
-view Help() {
+view HintButton() {
   if scout.advice is some(hint) and hint.kept_steps < game.walk.steps.size {
     <button class="primary" autofocus on.click={game.rewind(hint.kept_steps)}>
       <Icon name={icons.rewind}/>"Go back"
