@@ -130,11 +130,7 @@ pub fn Scene.after_route(self, route: [Direction]) -> Scene? {
   claim if result is some(last) { pays_for_steps(self, last, route.size) }
 
   var scene = self
-  for taken, direction in route {
-    invariant solids_stay(self, scene) and pays_for_steps(self, scene, taken)
-
-    scene = try scene.after(direction)
-  }
+  for direction in route { scene = try scene.after(direction) }
 
   scene
 }

@@ -16,7 +16,6 @@ pub fn held(things: [Thing], direction: Direction) -> List<Bool> {
 
   var is_held = things.map(thing => thing.is_solid)
   loop {
-    invariant is_held.size == things.size
     invariant every i in 0..things.size {
       if things[i].is_solid {
         is_held[i]
