@@ -1,6 +1,6 @@
 import test_tabs { BrowserTab, css, wait }
 import time
-import ./player { open_game, text_of }
+import ./player { open_game, text_of, walk }
 
 with test_tabs
 
@@ -38,4 +38,16 @@ test "an uncharted desert's link gives a friend the same desert" {
   wait(100ms)
   expect text_of(tab, ".titles small").starts_with("Uncharted no. ")
   expect open_game(tab.address()).name_of(css("#desert")) == tab.name_of(css("#desert"))
+}
+
+test "a key that's pressed while a desert is being found doesn't walk in the one before" {
+  set_time_limit(120s)
+  tab = open_game()
+  walk(tab, "EEE")
+  tab.click("Map")
+  tab.click(css("strong", text: "Today's desert"))
+  expect tab.is_visible("Crossing the dunes…")
+  walk(tab, "E")
+  tab.click("Map")
+  expect text_of(tab, ".total") == "0 of 60 stars" and tab.is_disabled("Undo")
 }

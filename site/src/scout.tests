@@ -21,6 +21,7 @@ test "when there's no way on, a hint offers to go back to where there was" {
   tab.press("h")
   wait(500ms)
   expect text_of(tab, ".report") == "No way on was found, but there was one 5 steps ago."
+  expect color_at(tab, 1.15, 1.15).r < 255
   tab.click("Go back")
   expect text_of(tab, ".canteen") == "5 sips left" and not tab.is_visible("Go back")
 }

@@ -1,4 +1,4 @@
-import test_tabs { css }
+import test_tabs { css, wait }
 import ./player { open_game, text_of, walk }
 
 with test_tabs
@@ -28,4 +28,16 @@ test "turning the sound off is remembered" {
   tab.click("Sound")
   tab.reload()
   expect tab.attribute("Sound", "aria-pressed") == "false"
+}
+
+test "the first lesson's pictures show the oasis before and after it retreats" {
+  tab = open_game()
+  tab.click("How to play")
+  wait(300ms)
+  for (child, has_oasis) in [("first", true), ("last", false)] {
+    canvas = css("section:first-of-type .miniature:{child}-child canvas")
+    box = tab.bounding_box(canvas)
+    color = tab.color_at(canvas, box.width * 0.57, box.height * 0.58)
+    expect (color.b > color.r) == has_oasis
+  }
 }

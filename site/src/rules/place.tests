@@ -15,3 +15,8 @@ test "a wild desert stays as it was" {
   corners = level.desert.start.things.map(thing => (thing.area.left, thing.area.top))
   expect corners == [(4, 4), (1, 4), (2, 4), (5, 4), (6, 2), (3, 5), (2, 1)]
 }
+
+test "each day has a seed of its own" {
+  days = ["2027-01-09", "2027-01-10", "2027-09-01", "2028-01-09"].filter_map(day => Date.parse(day))
+  expect Set.of(days.map(seed_of)).size == 4
+}
