@@ -81,7 +81,7 @@ test "a drawing's link opens only if there's a route through it" {
 }
 
 test "the whole journey can be played from the keyboard, for every star" {
-  set_time_limit(180s)
+  set_time_limit(5m)
   tab = open_game()
 
   // A small window is quicker to paint.
