@@ -10,6 +10,13 @@ pub table Direction | dx: Int | dy: Int {
 pub data Cell { x: Int, y: Int }
 
 pub fn Cell.moved(self, direction: Direction) -> Cell {
+  claim match direction {
+    :north => result.x == @x and result.y == @y - 1
+    :east => result.x == @x + 1 and result.y == @y
+    :south => result.x == @x and result.y == @y + 1
+    :west => result.x == @x - 1 and result.y == @y
+  }
+
   Cell { x: @x + direction.dx, y: @y + direction.dy }
 }
 
@@ -39,6 +46,11 @@ pub fn Area.overlaps(self, other: Area) -> Bool {
 }
 
 pub fn Area.moved(self, direction: Direction) -> Area {
+  // Both corners move just as the traveler would, so the area keeps its shape.
+  claim Cell { x: result.left, y: result.top } == Cell { x: @left, y: @top }.moved(direction)
+  claim Cell { x: result.right, y: result.bottom }
+    == Cell { x: @right, y: @bottom }.moved(direction)
+
   (dx, dy) = (direction.dx, direction.dy)
   Area { left: @left + dx, top: @top + dy, right: @right + dx, bottom: @bottom + dy }
 }
@@ -69,6 +81,7 @@ pub fn Area.distance(self, cell: Cell) -> Int {
 // Arm's reach is one step, so a corner doesn't count.
 pub fn Area.is_beside(self, cell: Cell) -> Bool {
   claim result == (@distance(cell) == 1)
+  claim result == (not @has(cell) and any way: Direction { @has(cell.moved(way)) })
 
   if @top <= cell.y <= @bottom { return follows(cell.x, @left) or follows(@right, cell.x) }
   @left <= cell.x <= @right and (follows(cell.y, @top) or follows(@bottom, cell.y))

@@ -27,6 +27,11 @@ fn are_apart(things: [Thing]) -> Bool {
 
 // Returns none if the scene would break one of the rules above.
 pub fn Scene.new(ground: Area, traveler: Cell, take things: List<Thing>, water: Int) -> Scene? {
+  claim if result is some(scene) {
+    (scene.ground, scene.traveler, scene.things, scene.water)
+      == (ground, traveler, old things, water)
+  }
+
   if water < 0 or not ground.has(traveler) or not are_apart(things) { return none }
   for thing in things {
     if thing.area.has(traveler) { return none }
@@ -44,6 +49,14 @@ pub type Outcome = walking | arrived | parched
 
 // Getting beside the oasis on the very last sip still counts as arriving.
 pub fn Scene.outcome(self) -> Outcome {
+  // The oasis has to be real, and one step away.
+  spec is_at_the_water = any thing in @things {
+    thing.kind == :oasis and thing.is_solid and thing.area.is_beside(@traveler)
+  }
+
+  claim (result == :arrived) == is_at_the_water
+  claim (result == :parched) == (@water == 0 and not is_at_the_water)
+
   if @things.any(thing => thing.kind == :oasis and thing.area.is_beside(@traveler)) {
     return :arrived
   }
@@ -55,6 +68,20 @@ pub type Refusal = walk_is_over | soft_sand | in_the_way(Kind)
 
 // Why the traveler can't step this way, or none if they can.
 pub fn Scene.refusal(self, direction: Direction) -> Refusal? {
+  // The page asks this before each step, and gives the player its reason.
+  spec wanted = @traveler.moved(direction)
+  claim (result == :walk_is_over) == (@outcome() != :walking)
+  claim (result == :soft_sand) == (@outcome() == :walking and not @ground.has(wanted))
+  claim if result is some(:in_the_way(kind)) {
+    any thing in @things {
+      thing.kind == kind and thing.is_solid and thing.area.has(wanted)
+    }
+  }
+
+  claim if result is none {
+    every thing in @things { not thing.area.has(wanted) }
+  }
+
   if @outcome() != :walking { return :walk_is_over }
   target = @traveler.moved(direction)
   if not @ground.has(target) { return :soft_sand }
@@ -73,6 +100,7 @@ pub fn Scene.after(self, direction: Direction) -> Scene? {
   }
 
   claim if result is some(next) { mirages_keep_their_distance(self, next, direction) }
+  claim if result is some(next) { only_something_real_stops_a_mirage(self, next) }
   claim if result is some(next) { touch_makes_solid(self, next) }
   claim if result is some(next) { solids_stay(self, next) }
   claim if result is some(next) { pays_for_steps(self, next, 1) }
@@ -103,6 +131,12 @@ spec fn mirages_keep_their_distance(before: Scene, after: Scene, direction: Dire
   }
 }
 
+// Neither the ground's edge nor other mirages can stop a mirage by themselves.
+spec fn only_something_real_stops_a_mirage(before: Scene, after: Scene) -> Bool {
+  (any thing in before.things { thing.is_solid })
+    or every i, thing in before.things { after.things[i].area != thing.area }
+}
+
 // Whatever ends up beside the traveler turns solid, and nothing else does.
 spec fn touch_makes_solid(before: Scene, after: Scene) -> Bool {
   every i, thing in after.things {
@@ -120,8 +154,12 @@ spec fn solids_stay(before: Scene, after: Scene) -> Bool {
 
 // Each step costs a sip, and only a well that has turned solid gives any back.
 spec fn pays_for_steps(before: Scene, after: Scene, step_count: Int) -> Bool {
-  new_wells = after.solid_count(:well) - before.solid_count(:well)
-  after.water == before.water - step_count + sips_in_a_well * new_wells
+  after.water == before.water - step_count + 5 * (drawn_wells(after) - drawn_wells(before))
+}
+
+// This and the 5 above are spelled out again, so that a slip in the code can't change the claim.
+spec fn drawn_wells(scene: Scene) -> Int {
+  scene.things.count(thing => thing.kind == :well and thing.is_solid)
 }
 
 // The scene at the end of a route, or none if any of its steps is refused.

@@ -14,6 +14,8 @@ pub fn held(things: [Thing], direction: Direction) -> List<Bool> {
     result[i] == (things[i].is_solid or runs_into_held(things, result, i, direction))
   }
 
+  claim (any thing in things { thing.is_solid }) or every stays in result { not stays }
+
   var is_held = things.map(thing => thing.is_solid)
   loop {
     invariant every i in 0..things.size {
