@@ -10,6 +10,7 @@ pub type Desert { pub readonly start: Scene, pub readonly route: List<Direction>
 pub fn Desert.new(take start: Scene, take route: List<Direction>) -> Desert? {
   claim (result is not none)
     == (start.after_route(route) is some(end) and end.outcome() == :arrived)
+  claim if result is some(desert) { desert.start == old start and desert.route == old route }
 
   last = try start.after_route(route)
   if last.outcome() != :arrived { return none }

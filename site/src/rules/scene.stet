@@ -164,6 +164,7 @@ spec fn drawn_wells(scene: Scene) -> Int {
 
 // The scene at the end of a route, or none if any of its steps is refused.
 pub fn Scene.after_route(self, route: [Direction]) -> Scene? {
+  claim result == stepped_through(self, route)
   claim if result is some(last) { solids_stay(self, last) }
   claim if result is some(last) { pays_for_steps(self, last, route.size) }
 
@@ -171,4 +172,10 @@ pub fn Scene.after_route(self, route: [Direction]) -> Scene? {
   for direction in route { scene = try scene.after(direction) }
 
   scene
+}
+
+// A route's steps are taken one at a time, from its first to its last.
+pub spec fn stepped_through(start: Scene, route: [Direction]) -> Scene? {
+  first = route.first() else return start
+  stepped_through(try start.after(first), route[1..])
 }

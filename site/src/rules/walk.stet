@@ -13,9 +13,17 @@ pub type Walk {
   claim @scenes.size == @steps.size + 1 and @scenes[0] == @desert.start
   claim every i, direction in @steps { @scenes[i].after(direction) == @scenes[i + 1] }
 
-pub fn Walk.new(desert: Desert) -> Walk { Walk { desert, steps: [], scenes: [desert.start] } }
+pub fn Walk.new(desert: Desert) -> Walk {
+  claim result.desert == desert and result.steps.is_empty()
 
-pub fn Walk.now(self) -> read Scene { @scenes[@steps.size] }
+  Walk { desert, steps: [], scenes: [desert.start] }
+}
+
+pub fn Walk.now(self) -> read Scene {
+  claim @scenes.last() == result
+
+  @scenes[@steps.size]
+}
 
 // Does nothing if the step is refused.
 pub fn Walk.step(edit self, direction: Direction) {
@@ -34,6 +42,7 @@ pub fn Walk.step(edit self, direction: Direction) {
 pub fn Walk.rewind(edit self, step_count: Int) {
   require 0 <= step_count <= @steps.size
   claim @scenes == (old @scenes)[..step_count + 1]
+  claim @steps == (old @steps)[..step_count] and @desert == old @desert
 
   @steps.truncate(step_count)
   @scenes.truncate(step_count + 1)
