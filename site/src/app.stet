@@ -3,12 +3,18 @@ import widgets/toasts
 import widgets/tooltips
 import ./canteen { Canteen }
 import ./commands
+import ./easel
 import ./game
 import ./panel { Panel }
 import ./scenery { Scenery }
 import ./sheets { Sheets }
+import ./sounds
 import ./stage { Stage }
 import ./tools { Tools }
+
+// No handler can write to the browser's storage except through these, so a best walk is only ever
+// saved by recording a visit.
+claim never uses Storage.set except [game.record, easel.keep, sounds.toggle]
 
 view Page() {
   <main class="game dark" class.traveling={game.is_traveling} on.keydown={commands.press(event)}>

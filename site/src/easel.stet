@@ -13,14 +13,14 @@ import ./rules/words
 live saved = storage.slot("corner-the-mirage.sketch", "")
 live sketch = Sketch.read(@saved.value) else Sketch.starter()
 
+fn keep(drawing: Sketch) { @saved.set(drawing.code()) }
+
 action start_over() {
   overlap if running
 
   wiped = @sketch
-  @saved.set(Sketch.starter().code())
-  if await toasts.show_with_button("The drawing was wiped.", "Bring it back") {
-    @saved.set(wiped.code())
-  }
+  keep(Sketch.starter())
+  if await toasts.show_with_button("The drawing was wiped.", "Bring it back") { keep(wiped) }
 }
 
 type Trial = searching | passed(Desert) | failed
@@ -49,7 +49,7 @@ pub view Easel(on.play) {
     }
 
     @objection = none
-    @saved.set(changed.code())
+    keep(changed)
   }
 
   <p class="lead">"Choose a piece, then a cell. Wall pieces in a line join up."</p>

@@ -5,19 +5,20 @@ import widgets/toasts
 import ./errands
 import ./rules/cue { cue_for }
 import ./rules/grid { Direction }
-import ./rules/journey { Level, levels }
+import ./rules/journey { levels }
 import ./rules/logbook { Logbook }
 import ./rules/place { Place }
 import ./rules/scene { Refusal }
-import ./rules/walk { Walk }
+import ./rules/visit { Visit }
 import ./sounds
 
-live saved = storage.slot("corner-the-mirage.logbook", Logbook {})
+live saved = storage.slot("corner-the-mirage.logbook", Logbook())
 pub live logbook = @saved.value
 
-pub var place = Place.journey(1)
-pub var level = levels[0]
-pub var walk = Walk(@level.desert)
+var visit = Visit.at(:journey(1)) else panic("every stop has a desert")
+pub live place = @visit.place
+pub live level = @visit.level
+pub live walk = @visit.walk
 
 // Why the player's last step was refused, if it was.
 pub var refusal: Refusal? = none
@@ -37,12 +38,12 @@ task follow_address {
 
   // The journey's deserts are ready, and needn't wait for a worker to start.
   found = if wanted is :journey(_) {
-    wanted.level()
+    Visit.at(wanted)
   } else {
-    await errands.run(() => wanted.level())
+    await errands.run(() => Visit.at(wanted))
   }
 
-  open(wanted, found else return turn_back())
+  open(found else return turn_back())
 }
 
 fn turn_back() {
@@ -50,10 +51,8 @@ fn turn_back() {
   router.replace(@logbook.bookmark().link())
 }
 
-fn open(wanted: Place, take found: Level) {
-  @place = wanted
-  @level = found
-  @walk = Walk(@level.desert)
+fn open(take found: Visit) {
+  @visit = found
   @refusal = none
 }
 
@@ -61,17 +60,17 @@ pub fn step(direction: Direction) {
   if @is_traveling { return }
   @refusal = @walk.now().refusal(direction)
   if @refusal is not none { return sounds.play(:refusal) }
-  @walk.step(direction)
+  @visit.step(direction)
   sounds.play(cue_for(@walk))
-  if @outcome == :arrived { record(@place.name(), @walk) }
+  if @outcome == :arrived { record(@visit) }
 }
 
-fn record(name: Str, finished: Walk) { @saved.change(it => it.record(name, finished)) }
+fn record(finished: Visit) { @saved.change(it => it.record(finished)) }
 
 pub fn undo() { rewind(max(@walk.steps.size - 1, 0)) }
 pub fn restart() { rewind(0) }
 
 pub fn rewind(step_count: Int) {
-  @walk.rewind(step_count)
+  @visit.rewind(step_count)
   @refusal = none
 }

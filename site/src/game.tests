@@ -51,6 +51,19 @@ test "two tabs add to one logbook, and the game reopens at the first desert that
   expect text_of(second, ".titles h2") == "Two Stones 3 of 20"
 }
 
+test "a logbook that was saved before is read, and an arrival adds only its own desert's name" {
+  (key, drawing) = ("corner-the-mirage.logbook", "drawn-00000000000000t00o00r000000000000000000000")
+  tab = open_game()
+  tab.store(:local, key, `{"fewest_steps":{"1":6,"wild-3":11}}`)
+  tab.visit("/")
+  expect tab.address() == "/?desert=2"
+  walk(tab, "NNEEE")
+  tab.visit("/?desert={drawing}")
+  wait(300ms)
+  walk(tab, "EEEE")
+  expect tab.stored(:local, key) == `{"fewest_steps":{"1":6,"wild-3":11,"` + drawing + `":4}}`
+}
+
 test "the game can be played when what was saved is damaged, and nothing more can be" {
   tab = open_game()
   tab.store(:local, "corner-the-mirage.logbook", "[nonsense")

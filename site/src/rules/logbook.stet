@@ -3,7 +3,7 @@ import json { Json }
 import ./desert { Desert }
 import ./journey { levels }
 import ./place { Place, Stop }
-import ./walk { Walk }
+import ./visit { Visit }
 
 pub const most_stars = 3
 
@@ -14,28 +14,40 @@ pub fn stars_for(step_count: Int, desert: Desert) -> Int {
 }
 
 // The keys are the places' names.
-pub data Logbook { fewest_steps: Map<Text, Int> = Map() }
-Logbook is Json
+pub type Logbook { fewest_steps: Map<Text, Int> = Map() }
+  // Nothing that's done to a logbook loses a best walk, or makes it worse.
+  claim every method { keeps_every_best(old self, self) }
+
+pub Logbook is Json
+
+spec fn keeps_every_best(before: Logbook, after: Logbook) -> Bool {
+  every name, steps in before.fewest_steps {
+    after.fewest_steps.get(name) is some(best) and best <= steps
+  }
+}
+
+pub fn Logbook.new() -> Logbook { Logbook {} }
 
 pub fn Logbook.best(self, place: Place) -> Int? { @fewest_steps.get(place.name()) }
 
 // Does nothing unless the walk has reached the oasis.
-pub fn Logbook.record(edit self, name: Str, walk: Walk) {
-  claim if walk.now().outcome() == :arrived {
-    @fewest_steps.get(name)
-      == min(walk.steps.size, (old @fewest_steps).get(name) else walk.steps.size)
+pub fn Logbook.record(edit self, visit: Visit) {
+  spec taken = visit.walk.steps.size
+  claim if visit.walk.now().outcome() == :arrived {
+    @best(visit.place) == min(taken, old @best(visit.place) else taken)
   } else {
     identical(self, old self)
   }
 
-  // Playing again never loses a best walk, or makes it worse.
-  claim every known, steps in old @fewest_steps {
-    @fewest_steps.get(known) is some(best) and best <= steps
+  // Arriving in one desert doesn't add, change or remove the best walk of any other.
+  claim every name: Text {
+    name == visit.place.name() or @fewest_steps.get(name) == (old @fewest_steps).get(name)
   }
 
-  if walk.now().outcome() != :arrived { return }
-  edit best = @fewest_steps.get_or_insert(name, walk.steps.size)
-  best = min(best, walk.steps.size)
+  if visit.walk.now().outcome() != :arrived { return }
+  step_count = visit.walk.steps.size
+  edit best = @fewest_steps.get_or_insert(visit.place.name(), step_count)
+  best = min(best, step_count)
 }
 
 pub fn Logbook.stars_at(self, stop: Stop) -> Int {

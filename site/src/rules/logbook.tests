@@ -1,14 +1,28 @@
-import ./samples { scene_of, walk_of }
+import ./samples { route_of }
 
 // The first desert's shortest route is four steps.
 expect [4, 5, 6, 7, 30].map(steps => stars_for(steps, levels[0].desert)) == [3, 2, 2, 1, 1]
 
+fn visit_to(stop: Stop, steps: Str) -> Visit {
+  var visit = Visit.at(:journey(stop)) else panic("every stop has a desert")
+  for direction in route_of(steps) { visit.step(direction) }
+  visit
+}
+
 test "only a walk that arrives is recorded, and only the best is kept" {
   var logbook = Logbook {}
-  for (steps, best) in [("E", none), ("EWEEE", some(5)), ("EEE", some(3)), ("EWEEE", some(3))] {
-    logbook.record("1", walk_of(scene_of("@ . o . . #"), "EEE", steps))
+  for (steps, best) in [("E", none), ("EWEEEE", some(6)), ("EEEE", some(4)), ("EWEEEE", some(4))] {
+    logbook.record(visit_to(1, steps))
     expect logbook.best(:journey(1)) == best
   }
+}
+
+test "each desert keeps a best of its own" {
+  var logbook = Logbook {}
+  logbook.record(visit_to(2, "NNEEEE"))
+  logbook.record(visit_to(1, "EEEE"))
+  expect logbook.best(:journey(1)) == 4 and logbook.best(:journey(2)) == 6
+  expect logbook.fewest_steps.size == 2
 }
 
 test "the journey's stars are added up, and its bookmark is at the first gap" {

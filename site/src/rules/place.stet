@@ -28,6 +28,9 @@ pub fn Place.named(name: Str) -> Place? {
   :journey(try Stop.of(try name.to_int()))
 }
 
+// So a link leads back to its place, and no two places share a line of the logbook.
+pub proof fn is_found_by_its_name(place: Place) { claim Place.named(place.name()) == place }
+
 pub fn Place.link(self) -> Href { "?desert={@name()}" }
 
 // Off the journey this takes a search, which may last a few seconds. A drawing gives none if it's
