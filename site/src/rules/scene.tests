@@ -1,4 +1,6 @@
-import ./samples { route_of, scene_of }
+import ./journey { levels }
+import ./model { World }
+import ./samples { Placing, route_of, scattered, scene_of }
 
 fn walked(picture: Str, letters: Str, water: Int = 20) -> Scene {
   scene_of(picture, water).after_route(route_of(letters)) else panic("a step was refused")
@@ -48,63 +50,39 @@ test "a well gives five sips, once, even if it's reached on the last one" {
   expect walked(". w #\n@ . .\n. w #", "E", water: 1).water == 10
 }
 
-// The model works on bare cells, and looks ahead from each mirage where the rules work back from
-// the rocks.
-data Piece { cells: List<Cell>, is_solid: Bool }
-
-fn piece_of(thing: Thing) -> Piece {
-  var cells = List<Cell>()
-  for y in thing.area.top..=thing.area.bottom {
-    for x in thing.area.left..=thing.area.right { cells.push(Cell { x, y }) }
-  }
-
-  Piece { cells, is_solid: thing.is_solid }
-}
-
-fn is_stuck(piece: Piece, pieces: [Piece], direction: Direction) -> Bool {
-  if piece.is_solid { return true }
-  ahead = piece.cells.map(cell => cell.moved(direction))
-  in_front = pieces.filter(other => other != piece and ahead.any(cell => other.cells.has(cell)))
-  in_front.any(other => is_stuck(other, pieces, direction))
-}
-
-fn model_step(pieces: [Piece], traveler: Cell, direction: Direction) -> List<Piece> {
-  pieces.map(piece => {
-    stays = is_stuck(piece, pieces, direction)
-    cells = piece.cells.map(cell => if stays { cell } else { cell.moved(direction) })
-    is_touched = Direction.all.any(side => cells.has(traveler.moved(side)))
-    Piece { cells, is_solid: piece.is_solid or is_touched }
-  })
-}
-
-type Position = Int where 0 <= it <= 5
-type Span = Int where 1 <= it <= 3
-data Placing { x: Position, y: Position, length: Span, is_upright: Bool, is_solid: Bool }
-
-fn scattered(placings: [Placing]) -> Scene {
-  var scene =
-    walked(". . . . . .\n. . . . . .\n. . @ . . .\n. . . . . .\n. . . . . .", "", water: 999)
-  for placing in placings {
-    (width, height) = if placing.is_upright {
-      (1, Int(placing.length))
-    } else {
-      (Int(placing.length), 1)
+// Tries all four steps from each scene on the way, so that refusals are compared too.
+fn expect_the_model_to_agree(start: Scene, route: [Direction]) {
+  var scene = start
+  for taken in route {
+    world = World.of(scene)
+    for direction in Direction.all {
+      (next, expected) = (scene.after(direction), world.after(direction))
+      expect scene.refusal(direction) == world.refusal(direction)
+      expect next.map(it => World.of(it)) == expected
+      expect next?.outcome() == expected?.outcome()
     }
 
-    area = Area.at(Cell { x: placing.x, y: placing.y }, width, height)
-    things = scene.things + [Thing { kind: :wall, area, is_solid: placing.is_solid }]
-    scene = Scene(scene.ground, scene.traveler, things, scene.water) else continue
+    scene = scene.after(taken) else continue
   }
-
-  scene
 }
 
-test "steps match a plain model" (placings: List<Placing>, route: List<Direction>) {
-  var scene = scattered(placings)
-  var pieces = scene.things.map(piece_of)
-  for direction in route {
-    scene = scene.after(direction) else continue
-    pieces = model_step(pieces, scene.traveler, direction)
-    expect scene.things.map(piece_of) == pieces
+test "steps among walls match a plain model" (placings: List<Placing>, route: List<Direction>) {
+  walls = placings.map(placing => Placing { ..placing, kind: :wall })
+  expect_the_model_to_agree(scattered(walls, water: 999), route)
+}
+
+type Sips = Int where 0 <= it <= 12
+
+test "water, wells, refusals and arrival match a plain model" (
+  placings: List<Placing>,
+  water: Sips,
+  route: List<Direction>,
+) {
+  expect_the_model_to_agree(scattered(placings, water), route)
+}
+
+test "each of the journey's routes matches a plain model" {
+  for level in levels {
+    expect_the_model_to_agree(level.desert.start, level.desert.route + [Direction.north])
   }
 }
