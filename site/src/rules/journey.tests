@@ -1,3 +1,4 @@
+import ./model { World }
 import ./search { shortest_route }
 
 test "no desert has a shorter route than its own" {
@@ -6,6 +7,11 @@ test "no desert has a shorter route than its own" {
     expect shortest_route(level.desert.start) is :route(route)
       and route.size == level.desert.route.size
   }
+}
+
+test "the plain model finds no shorter route either" {
+  desert = levels[each(0..levels.size)].desert
+  expect World.of(desert.start).fewest_steps() == desert.route.size
 }
 
 test "every desert has at least three sips to spare" {

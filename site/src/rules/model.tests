@@ -89,3 +89,28 @@ pub fn World.after(self, direction: Direction) -> World? {
 
   next
 }
+
+// The fewest steps that reach the oasis, or none if no route does. It gives up on nothing, however
+// hopeless, and takes no short cut but to pass over a world that it has already met with as much
+// water.
+pub fn World.fewest_steps(self) -> Int? {
+  var worlds: List<World> = [self], most_water = Map<World, Int>(), step_count = 0
+  while not worlds.is_empty() {
+    if worlds.any(world => world.outcome() == :arrived) { return step_count }
+    var onward = List<World>()
+    for world in worlds {
+      for direction in Direction.all {
+        next = world.after(direction) else continue
+        edit most = most_water.get_or_insert(World { ..next, water: 0 }, -1)
+        if next.water <= most { continue }
+        most = next.water
+        onward.push(next)
+      }
+    }
+
+    worlds = onward
+    step_count += 1
+  }
+
+  none
+}

@@ -1,5 +1,6 @@
 import ./grid { Area, Cell }
-import ./samples { route_of, scene_of }
+import ./model { World }
+import ./samples { Placing, route_of, scattered, scene_of }
 import ./things { Kind, Thing }
 
 expect shortest_route(scene_of("@ . . o #", water: 2)) == :route(route_of("EE"))
@@ -39,5 +40,19 @@ test "it agrees with trying every route" (extras: List<(Kind, Position, Position
     expect not can_arrive_within(scene, min(route.size - 1, 6))
   } else {
     expect not can_arrive_within(scene, 6)
+  }
+}
+
+type Canteen = Int where 1 <= it <= 10
+
+test "it agrees with the plain model, among long walls and wells" (
+  oasis: Placing,
+  others: [Placing; 6],
+  water: Canteen,
+) {
+  scene = scattered([Placing { ..oasis, kind: :oasis, is_solid: false }] + others, water)
+  match World.of(scene).fewest_steps() {
+    some(fewest) => expect shortest_route(scene) is :route(route) and route.size == fewest
+    none => expect shortest_route(scene) == :no_route
   }
 }
