@@ -158,7 +158,7 @@ spec fn pays_for_steps(before: Scene, after: Scene, step_count: Int) -> Bool {
 }
 
 // This and the 5 above are spelled out again, so that a slip in the code can't change the claim.
-spec fn drawn_wells(scene: Scene) -> Int {
+pub spec fn drawn_wells(scene: Scene) -> Int {
   scene.things.count(thing => thing.kind == :well and thing.is_solid)
 }
 
@@ -178,4 +178,8 @@ pub fn Scene.after_route(self, route: [Direction]) -> Scene? {
 pub spec fn stepped_through(start: Scene, route: [Direction]) -> Scene? {
   first = route.first() else return start
   stepped_through(try start.after(first), route[1..])
+}
+
+pub spec fn arrives(start: Scene, route: [Direction]) -> Bool {
+  stepped_through(start, route) is some(last) and last.outcome() == :arrived
 }
