@@ -1,6 +1,6 @@
 // A puzzle, which can't be made without a route that solves it.
 import ./grid { Direction }
-import ./scene { Scene }
+import ./scene { Scene, arrives }
 
 pub type Desert { pub readonly start: Scene, pub readonly route: List<Direction> }
   // No step is allowed on an empty canteen, so this route fits within the water supplied.
@@ -15,4 +15,10 @@ pub fn Desert.new(take start: Scene, take route: List<Direction>) -> Desert? {
   last = try start.after_route(route)
   if last.outcome() != :arrived { return none }
   Desert { start, route }
+}
+
+pub spec fn Desert.has_no_shorter_route(self) -> Bool {
+  every other: List<Direction> {
+    if arrives(@start, other) { other.size >= @route.size }
+  }
 }

@@ -1,6 +1,6 @@
 // Advice for a player who's stuck.
 import ./desert { Desert }
-import ./search { shortest_route }
+import ./search { is_hopeless, shortest_route }
 import ./walk { Walk }
 
 // The player should keep this many of their steps, and then follow the route of `rest`. That's a
@@ -12,6 +12,16 @@ pub fn advise(walk: Walk) -> Hint {
   // A hint starts from somewhere that the player has really been, with the water that they had.
   claim 0 <= result.kept_steps <= walk.steps.size
   claim result.rest.start == walk.scenes[result.kept_steps]
+  claim if result.kept_steps == 0 {
+    result.rest == walk.desert
+  } else {
+    result.rest.has_no_shorter_route()
+  }
+
+  // It never takes back a step from which the oasis can be reached, unless the search gave up.
+  claim every later in result.kept_steps + 1..walk.scenes.size {
+    is_hopeless(walk.scenes[later]) or shortest_route(walk.scenes[later]) == :gave_up
+  }
 
   for kept_steps in reverse 1..=walk.steps.size {
     scene = walk.scenes[kept_steps]

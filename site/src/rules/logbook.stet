@@ -9,6 +9,9 @@ pub const most_stars = 3
 
 // Three stars for the shortest route, two for a step or two more, and one for arriving at all.
 pub fn stars_for(step_count: Int, desert: Desert) -> Int {
+  spec wasted = step_count - desert.route.size
+  claim result == if wasted <= 0 { 3 } else if wasted <= 2 { 2 } else { 1 }
+
   if step_count <= desert.route.size { return most_stars }
   if step_count <= desert.route.size + 2 { 2 } else { 1 }
 }

@@ -36,6 +36,9 @@ pub fn Place.link(self) -> Href { "?desert={@name()}" }
 // Off the journey this takes a search, which may last a few seconds. A drawing gives none if it's
 // faulty, or if no route through it is found.
 pub fn Place.level(self) -> Level? {
+  // The journey's routes are written by hand, so a test runs the search on each of those.
+  claim if result is some(level) { self is :journey(_) or level.desert.has_no_shorter_route() }
+
   match self {
     :journey(stop) => levels[stop - 1]
     :wild(seed) => wilds.level(seed)

@@ -19,6 +19,8 @@ const lands = ["Flats", "Reach", "Basin", "Waste", "Hollow", "Sands", "Crossing"
 
 // A seed always gives the same desert, so a link to one can be shared.
 pub fn level(seed: Int) -> Level {
+  claim result.desert.has_no_shorter_route()
+
   Level {
     hour: Hour.all[seed.floor_mod(Hour.all.size)],
     title: "The {moods[seed.floor_mod(moods.size)]} {lands[seed.floor_mod(lands.size)]}",
@@ -28,6 +30,8 @@ pub fn level(seed: Int) -> Level {
 }
 
 fn discover(seed: Int) -> Desert {
+  claim result.has_no_shorter_route() and result.route.size >= 11
+
   var rng = random.new(seed)
   loop {
     desert = provision(scatter(edit rng), patience) else continue
