@@ -1,6 +1,9 @@
-import test_tabs { BrowserTab, css, wait }
+import test_tabs { BrowserTab, css, open_blank_tab, wait }
 import time
 import ./player { open_game, text_of, walk }
+import ./rules/pins { pins }
+import ./rules/samples { scene_of }
+import ./rules/words
 
 with test_tabs
 
@@ -38,6 +41,31 @@ test "an uncharted desert's link gives a friend the same desert" {
   wait(100ms)
   expect text_of(tab, ".titles small").starts_with("Uncharted no. ")
   expect open_game(tab.address()).name_of(css("#desert")) == tab.name_of(css("#desert"))
+}
+
+// The rules' own tests run as native code, and a player's search runs as JavaScript.
+test "in a browser too, a link leads to the desert that it always has" {
+  set_time_limit(120s)
+  pin = pins[each(0..pins.size)]
+  tab = open_game("/?desert={pin.name}")
+  expect tab.title() == "{pin.title} · Corner the Mirage"
+  expect text_of(tab, ".canteen") == "{pin.water} sips left"
+  expect sentences(tab.name_of(css("#desert"))) == sentences(words.survey(scene_of(pin.picture)))
+}
+
+fn sentences(survey: Str) -> List<Text> { survey.split('.').list().map(it => "{it}").sorted() }
+
+test "today's desert goes by the date where the player is" {
+  set_time_limit(120s)
+
+  // A test's clock starts just after 09:00 UTC on 1 March.
+  (zone, date) = each(("Pacific/Honolulu", "2027-02-28"), ("Asia/Tokyo", "2027-03-01"))
+  tab = open_blank_tab()
+  tab.set_time_zone(zone)
+  tab.visit("/")
+  tab.click("Map")
+  tab.click(css("strong", text: "Today's desert"))
+  expect tab.address() == "/?desert={date}"
 }
 
 test "a key that's pressed while a desert is being found doesn't walk in the one before" {
