@@ -1,6 +1,6 @@
 // Steps and questions that the page tests share.
 import test_tabs { BrowserTab, TestColor, css, open_tab, wait }
-import ./rules/grid { Direction }
+import ./rules/grid { Area, Direction }
 import ./rules/samples { route_of }
 
 // A low frame rate keeps the tests quick.
@@ -11,15 +11,21 @@ pub fn open_game(address: Str = "/") -> BrowserTab {
   tab
 }
 
-// Where a cell's middle is on the canvas, in a desert of 7 by 5 that no mirage has drifted out of.
-pub fn spot(tab: BrowserTab, x: F64, y: F64) -> (F64, F64) {
+// The cells that are in view in a desert of 7 by 5 that no mirage has drifted out of.
+const usual_view = Area { left: 0, top: 0, right: 6, bottom: 4 }
+
+// Where a cell's middle is on the canvas.
+pub fn spot(tab: BrowserTab, x: F64, y: F64, in_view: Area = usual_view) -> (F64, F64) {
   box = tab.bounding_box(css("#desert"))
-  zoom = min(box.width / 7.5, box.height / 5.2)
-  (box.width / 2.0 + (x - 3.0) * zoom, box.height / 2.0 + ((y - 2.0) * 0.84 + 0.15) * zoom)
+  (columns, rows) = (F64(in_view.width()), F64(in_view.height()))
+  zoom = min(box.width / (columns + 0.5), box.height / (rows * 0.84 + 1.0))
+  across = x - F64(in_view.left + in_view.right) / 2.0
+  down = (y - F64(in_view.top + in_view.bottom) / 2.0) * 0.84 + 0.15
+  (box.width / 2.0 + across * zoom, box.height / 2.0 + down * zoom)
 }
 
-pub fn color_at(tab: BrowserTab, x: F64, y: F64) -> TestColor {
-  (across, down) = spot(tab, x, y)
+pub fn color_at(tab: BrowserTab, x: F64, y: F64, in_view: Area = usual_view) -> TestColor {
+  (across, down) = spot(tab, x, y, in_view: in_view)
   tab.color_at(css("#desert"), across, down)
 }
 
