@@ -34,7 +34,6 @@ pub proof fn three_stars_are_never_beaten(visit: Visit, rival: Walk) {
   claim rival.steps.size >= visit.walk.steps.size
 
   a_walk_is_a_route(rival, 0)
-  prove arrives(rival.desert.start, rival.steps)
 }
 
 proof fn a_walk_is_a_route(walk: Walk, from: Int) {

@@ -55,7 +55,6 @@ pub fn shortest_route(start: Scene, patience: Int = 50_000) -> Finding {
         continue
       }
 
-      proof { queuing_keeps_it_explored(found, next) }
       spec found = found + [next]
       leads.push_back(Lead { scene: next, footprint: trail.size })
       trail.push(Footprint { direction, previous: lead.footprint })
@@ -91,7 +90,6 @@ fn route_to(last: Size?, trail: [Footprint], found: ProofOnly<List<Scene>>) -> L
 
   var route = List<Direction>(), footprint = last
   while footprint is some(at) {
-    invariant position(footprint) < found.size
     invariant stepped_through(found[position(footprint)], route.reversed()) == found[position(last)]
 
     route.push(trail[at].direction)

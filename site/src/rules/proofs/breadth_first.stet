@@ -54,14 +54,6 @@ spec fn is_explored(found: [Scene], scene: Scene) -> Bool {
   scene.outcome() != :arrived and every way in Direction.all { is_followed(found, scene, way) }
 }
 
-proof fn queuing_keeps_it_explored(found: [Scene], next: Scene) {
-  claim every scene in found {
-    every way in Direction.all {
-      if is_followed(found, scene, way) { is_followed(found + [next], scene, way) }
-    }
-  }
-}
-
 proof fn was_found_before(
   start: Scene,
   found: [Scene],
@@ -77,7 +69,6 @@ proof fn was_found_before(
 
   if keys.find_where(key => key.bytes == spelled(next)) is some(j) {
     layouts_are_spelled_apart(next, found[j])
-    prove is_no_better(next, found[j])
   }
 }
 
@@ -98,16 +89,14 @@ proof fn crosses_the_queue(found: [Scene], done: Int, j: Int, poorer: Scene, rou
   decreases route.size
   claim done < found.size and route.size >= own_water(found[j]) - own_water(found[done])
 
-  if j < done {
-    prove route.size > 0
-    prove is_followed(found, found[j], route[0])
-    if poorer.after(route[0]) is some(next) {
-      more_water_does_no_harm(poorer, found[j], route[0], next)
-      if found[j].after(route[0]) is some(richer) {
-        if is_out_of_reach(richer) { never_arrives(next, route[1..]) }
-        if found.find_where(other => is_no_better(richer, other)) is some(m) {
-          crosses_the_queue(found, done, m, next, route[1..])
-        }
+  // The search took this route's first step too, and either dropped it as hopeless, or found
+  // something at least as good, from which the rest of the route can be followed.
+  if j < done and poorer.after(route[0]) is some(next) {
+    more_water_does_no_harm(poorer, found[j], route[0], next)
+    if found[j].after(route[0]) is some(richer) {
+      if is_out_of_reach(richer) { never_arrives(next, route[1..]) }
+      if found.find_where(other => is_no_better(richer, other)) is some(m) {
+        crosses_the_queue(found, done, m, next, route[1..])
       }
     }
   }

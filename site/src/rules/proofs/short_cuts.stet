@@ -16,8 +16,7 @@ proof fn a_step_keeps_the_pieces(scene: Scene, direction: Direction, next: Scene
   claim has_same_pieces(scene, next)
 }
 
-// ---- Too far
-
+// This is `Area.distance`, in numbers that can't overflow.
 spec fn gap(area: Area, cell: Cell) -> Int {
   max(0, max(area.left - cell.x, cell.x - area.right))
     + max(0, max(area.top - cell.y, cell.y - area.bottom))
@@ -62,8 +61,7 @@ proof fn never_arrives(scene: Scene, route: [Direction]) {
   }
 }
 
-// ---- Seen before
-
+// The text that `layout` writes.
 spec fn spelled(scene: Scene) -> [u8] {
   spelled_cell(scene.traveler) + spelled_things(scene.things)
 }
@@ -82,10 +80,6 @@ spec fn begins_with_a_mark(text: [u8]) -> Bool { text.is_empty() or text[0] is '
 
 proof fn each_thing_begins_with_a_mark(things: [Thing]) {
   claim begins_with_a_mark(spelled_things(things))
-
-  if things.size > 0 {
-    prove spelled_things(things) == spelled_thing(things[0]) + spelled_things(things[1..])
-  }
 }
 
 proof fn a_number_ends_at_a_mark(a: Int, rest_a: [u8], b: Int, rest_b: [u8]) {
@@ -93,11 +87,8 @@ proof fn a_number_ends_at_a_mark(a: Int, rest_a: [u8], b: Int, rest_b: [u8]) {
   require signed_decimal(a) + rest_a == signed_decimal(b) + rest_b
   claim a == b and rest_a == rest_b
 
-  prove every c in signed_decimal(a) { c is '-' | '0'..='9' }
-  prove every c in signed_decimal(b) { c is '-' | '0'..='9' }
-  prove signed_decimal(a).size == signed_decimal(b).size
-
-  distinct_ints_print_differently(a, b)
+  // No mark is part of a number, so both numbers end at the same place.
+  prove every c in signed_decimal(a) + signed_decimal(b) { c is '-' | '0'..='9' }
 }
 
 proof fn cells_are_spelled_apart(a: Cell, rest_a: [u8], b: Cell, rest_b: [u8]) {
@@ -111,6 +102,8 @@ proof fn cells_are_spelled_apart(a: Cell, rest_a: [u8], b: Cell, rest_b: [u8]) {
     b.x,
     [','] + signed_decimal(b.y) + rest_b,
   )
+
+  // With the columns out of the way, the rows are read in the same way.
   a_number_ends_at_a_mark(a.y, rest_a, b.y, rest_b)
 }
 
@@ -138,7 +131,7 @@ proof fn layouts_are_spelled_apart(a: Scene, b: Scene) {
   claim a.traveler == b.traveler and a.things == b.things
 
   each_thing_begins_with_a_mark(a.things)
-  each_thing_begins_with_a_mark(b.things)
+  each_thing_begins_with_a_mark(b.things)  // So in both texts, the traveler's row ends at a mark.
   cells_are_spelled_apart(
     a.traveler,
     spelled_things(a.things),
