@@ -38,6 +38,7 @@ pub fn Place.link(self) -> Href { "?desert={@name()}" }
 pub fn Place.level(self) -> Level? {
   // The journey's routes are written by hand, so a test runs the search on each of those.
   claim if result is some(level) { self is :journey(_) or level.desert.has_no_shorter_route() }
+  claim if self is :wild(_) | :daily(_) { result is some(level) and level.desert.route.size >= 11 }
 
   match self {
     :journey(stop) => levels[stop - 1]

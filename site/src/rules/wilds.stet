@@ -19,7 +19,7 @@ const lands = ["Flats", "Reach", "Basin", "Waste", "Hollow", "Sands", "Crossing"
 
 // A seed always gives the same desert, so a link to one can be shared.
 pub fn level(seed: Int) -> Level {
-  claim result.desert.has_no_shorter_route()
+  claim result.desert.has_no_shorter_route() and result.desert.route.size >= 11
 
   Level {
     hour: Hour.all[seed.floor_mod(Hour.all.size)],
