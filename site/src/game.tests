@@ -1,4 +1,4 @@
-import test_tabs { css, wait }
+import test_tabs { BrowserTab, css, wait }
 import ./player { open_game, press_arrows, row_seen, text_of, walk }
 
 with test_tabs
@@ -82,6 +82,22 @@ test "the journey leads on into the wilds, and going Back calls off the search" 
   wait(1s)
   expect text_of(tab, ".titles h2") == "The Last Oasis 20 of 20"
   expect not tab.is_visible("Crossing the dunes…")
+}
+
+test "a walk is still there when the player goes Back from a desert that hasn't opened yet" {
+  set_time_limit(120s)
+  tab = open_game("/?desert=2")
+  walk(tab, "NNE")
+  set_out_and_turn_back(tab)
+  wait(1s)
+  expect text_of(tab, ".canteen") == "9 sips left"
+}
+
+fn set_out_and_turn_back(tab: BrowserTab) {
+  tab.click("Map")
+  tab.click(css("strong", text: "Today's desert"))
+  expect tab.is_visible("Crossing the dunes…")
+  tab.back()
 }
 
 test "a drawing's link opens only if there's a route through it" {
