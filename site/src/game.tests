@@ -1,4 +1,5 @@
 import test_tabs { BrowserTab, css, wait }
+import ./commands
 import ./player { open_game, press_arrows, row_seen, text_of, walk }
 
 with test_tabs
@@ -88,14 +89,27 @@ test "a walk is still there when the player goes Back from a desert that hasn't 
   set_time_limit(120s)
   tab = open_game("/?desert=2")
   walk(tab, "NNE")
-  set_out_and_turn_back(tab)
+  set_out_and_turn_back(tab, [])
   wait(1s)
   expect text_of(tab, ".canteen") == "9 sips left"
 }
 
-fn set_out_and_turn_back(tab: BrowserTab) {
+test "nothing that's pressed on the way to another desert touches the walk that was left" {
+  set_time_limit(120s)
+  name = each("11", "wild-3", "2027-01-09", "drawn-00000000000000t00o00r000000000000000000000")
+  tab = open_game("/?desert={name}")
+  walk(tab, "NSN")
+  left = (tab.name_of(css("#desert")), text_of(tab, ".canteen"))
+  keys = commands.main_keys.filter(command => command.id is not :open(_)).map(it => copy it.keys)
+  set_out_and_turn_back(tab, keys)
+  wait(1s)
+  expect (tab.name_of(css("#desert")), text_of(tab, ".canteen")) == left
+}
+
+fn set_out_and_turn_back(tab: BrowserTab, keys: [Text]) {
   tab.click("Map")
   tab.click(css("strong", text: "Today's desert"))
+  for key in keys { tab.press(key) }
   expect tab.is_visible("Crossing the dunes…")
   tab.back()
 }
