@@ -36,6 +36,9 @@ task follow_address {
   name = router.query("desert") else return router.replace(@logbook.bookmark().link())
   wanted = Place.named(name) else return turn_back()
 
+  // The player has gone Back before another desert was found, so their walk goes on.
+  if wanted == @place { return }
+
   // The journey's deserts are ready, and needn't wait for a worker to start.
   found = if wanted is :journey(_) {
     Visit.at(wanted)
@@ -71,6 +74,7 @@ pub fn undo() { rewind(max(@walk.steps.size - 1, 0)) }
 pub fn restart() { rewind(0) }
 
 pub fn rewind(step_count: Int) {
+  if @is_traveling { return }
   @visit.rewind(step_count)
   @refusal = none
 }
