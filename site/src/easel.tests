@@ -37,6 +37,17 @@ test "a desert can be drawn, played, and drawn on again" {
   expect tab.attribute("Column 5, row 3", "aria-description") == "Rock"
 }
 
+test "bringing a wiped drawing back doesn't lose the one that has been drawn since" {
+  tab = open_easel()
+  put(tab, "Rock", "Column 1, row 1")
+  tab.click("Start over")
+  put(tab, "Palm", "Column 7, row 6")
+  tab.click("Bring it back")
+  expect tab.attribute("Column 1, row 1", "aria-description") == "Rock"
+  tab.click("Bring it back")
+  expect tab.attribute("Column 7, row 6", "aria-description") == "Palm"
+}
+
 test "a drawing can't be played until it has a route" {
   tab = open_easel()
   tab.click("Column 7, row 4")
