@@ -48,6 +48,45 @@ test "bringing a wiped drawing back doesn't lose the one that has been drawn sin
   expect tab.attribute("Column 7, row 6", "aria-description") == "Palm"
 }
 
+type Move = draw | wipe | bring_back_oldest | bring_back_newest
+
+fn offer(which: Str) -> Text {
+  css("[data-kind]:{which}-child button", text: "Bring it back")
+}
+
+fn saved_drawing(tab: BrowserTab) -> Text {
+  tab.stored(:local, "corner-the-mirage.sketch") else panic("nothing has been drawn")
+}
+
+test "however drawings are wiped and brought back, each can still be had" (moves: [Move; 4]) {
+  set_time_limit(120s)
+  tab = open_easel()
+  opening: List<Move> = [:draw, :wipe]
+  var drawings = List<Text>()
+  for i, move in opening + moves {
+    has_offers = tab.count("Bring it back") > 0
+    match move {
+      :draw => {
+        if i > 0 { drawings.retain(drawing => drawing != saved_drawing(tab)) }
+        tab.click("Column {i + 1}, row 1")
+        drawings.push(saved_drawing(tab))
+      }
+      :wipe => if tab.is_enabled("Start over") { tab.click("Start over") }
+      :bring_back_oldest => if has_offers { tab.click(offer("first")) }
+      :bring_back_newest => if has_offers { tab.click(offer("last")) }
+    }
+  }
+
+  // Each offer that's left is taken up in turn.
+  var found: List<Text> = [saved_drawing(tab)]
+  for _ in 0..tab.count("Bring it back") {
+    tab.click(offer("first"))
+    found.push(saved_drawing(tab))
+  }
+
+  for drawing in drawings { expect found.has(drawing) }
+}
+
 test "a drawing can't be played until it has a route" {
   tab = open_easel()
   tab.click("Column 7, row 4")
