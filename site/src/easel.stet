@@ -15,12 +15,19 @@ live sketch = Sketch.read(@saved.value) else Sketch.starter()
 
 fn keep(drawing: Sketch) { @saved.set(drawing.code()) }
 
+// Each drawing that leaves the board is offered back, even one that made way for another.
 action start_over() {
   overlap if running
 
-  wiped = @sketch
-  keep(Sketch.starter())
-  if await toasts.show_with_button("The drawing was wiped.", "Bring it back") { keep(wiped) }
+  var wanted = Sketch.starter(), notice = "The drawing was wiped."
+  loop {
+    removed = @sketch
+    keep(wanted)
+    if removed == Sketch.starter() { return }
+    if not await toasts.show_with_button(notice, "Bring it back") { return }
+    wanted = removed
+    notice = "The other drawing was put aside."
+  }
 }
 
 type Trial = searching | passed(Desert) | failed

@@ -50,20 +50,20 @@ test "bringing a wiped drawing back doesn't lose the one that has been drawn sin
 
 type Move = draw | wipe | bring_back_oldest | bring_back_newest
 
-fn offer(which: Str) -> Text {
-  css("[data-kind]:{which}-child button", text: "Bring it back")
-}
+// The newest notice comes first in the page.
+fn newest_offer() -> Text { css("[data-kind]:first-child button", text: "Bring it back") }
+fn oldest_offer() -> Text { css("[data-kind]:last-child button", text: "Bring it back") }
 
 fn saved_drawing(tab: BrowserTab) -> Text {
   tab.stored(:local, "corner-the-mirage.sketch") else panic("nothing has been drawn")
 }
 
-test "however drawings are wiped and brought back, each can still be had" (moves: [Move; 4]) {
+test "however drawings are wiped and brought back, each can still be had" {
   set_time_limit(120s)
   tab = open_easel()
-  opening: List<Move> = [:draw, :wipe]
+  moves: List<Move> = [:draw, :wipe, :draw, Move.all[each(0..4)], Move.all[each(0..4)]]
   var drawings = List<Text>()
-  for i, move in opening + moves {
+  for i, move in moves {
     has_offers = tab.count("Bring it back") > 0
     match move {
       :draw => {
@@ -72,15 +72,15 @@ test "however drawings are wiped and brought back, each can still be had" (moves
         drawings.push(saved_drawing(tab))
       }
       :wipe => if tab.is_enabled("Start over") { tab.click("Start over") }
-      :bring_back_oldest => if has_offers { tab.click(offer("first")) }
-      :bring_back_newest => if has_offers { tab.click(offer("last")) }
+      :bring_back_oldest => if has_offers { tab.click(oldest_offer()) }
+      :bring_back_newest => if has_offers { tab.click(newest_offer()) }
     }
   }
 
   // Each offer that's left is taken up in turn.
   var found: List<Text> = [saved_drawing(tab)]
   for _ in 0..tab.count("Bring it back") {
-    tab.click(offer("first"))
+    tab.click(oldest_offer())
     found.push(saved_drawing(tab))
   }
 
