@@ -11,6 +11,21 @@ expect placed(:traveler, 3, 2) fails Objection.occupied
 expect placed(:palm, 1, 2) fails Objection.within_reach
 expect placed(:rock, 1, 2).at(Cell { x: 1, y: 2 }) == :rock
 
+test "a drawing can be played if a full canteen is enough, even with nothing to spare" {
+  (code, step_count) = each(
+    ("0000000t0p000000000r000000000000o000r00000", 27),
+    ("t0p0000000000r00000o00r0000000000000000000", 28),
+    ("o00pr0000000000000000000t0000000000r000000", 29),
+    ("0000000r000000000000000p000t000r0000o00000", 30),
+  )
+  desert = Sketch.read(code)?.desert() else panic("the drawing was refused")
+  expect desert.route.size == step_count and desert.start.water == 30
+}
+
+// Its shortest route is 31 steps.
+expect Sketch.read("0r00p00000000o000000000000000000t00000000r") is some(sketch)
+  and sketch.desert() is none
+
 test "wall pieces in a line make one wall" {
   sketch = placed(:wall_down, 5, 0).after_placing(:wall_down, Cell { x: 5, y: 1 })
   expect sketch.scene.things[0].area == Area { left: 5, top: 0, right: 5, bottom: 1 }
