@@ -9,6 +9,7 @@ pub const spare_sips = 3
 // The search may use all of the water in `layout`. The desert is given just enough that its route
 // never leaves less than the spare sips.
 pub fn provision(layout: Scene, patience: Int) -> Desert? {
+  claim (result is not none) == (shortest_route(layout, patience) is :route(_))
   claim if result is some(desert) { desert.has_no_shorter_route() }
 
   // With more water than the search had, a shorter route might open up.

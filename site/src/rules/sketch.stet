@@ -4,6 +4,7 @@ import ./desert { Desert }
 import ./grid { Area, Cell }
 import ./provision { provision }
 import ./scene { Scene }
+import ./search { shortest_route }
 
 pub table Piece | label: Str    | letter: Char | mark: Char {
   rock          | "Rock"        | 'r'          | '#'
@@ -69,5 +70,9 @@ pub fn Sketch.after_placing(self, piece: Piece, cell: Cell) -> Sketch {
   Sketch.of(pieces)
 }
 
-// Returns none if no route is found.
-pub fn Sketch.desert(self) -> Desert? { provision(@scene, patience) }
+pub fn Sketch.desert(self) -> Desert? {
+  // A drawing is only ever turned down because no route was found.
+  claim (result is not none) == (shortest_route(@scene, patience) is :route(_))
+
+  provision(@scene, patience)
+}
