@@ -54,6 +54,22 @@ pub const pins: List<Pin> = [
       . . . p . . .
       """,
   },
+  // On its way, this seed passes over a layout whose route leaves too little to spare.
+  Pin {
+    name: "wild-8",
+    title: "The Amber Mile",
+    hour: :dawn,
+    water: 14,
+    fewest_steps: 11,
+    picture: """
+      . . . p # # .
+      # . @ . . o .
+      . . . . . . .
+      . p . . . . .
+      w . . . . . .
+      . . . . . . .
+      """,
+  },
   Pin {
     name: "wild-999999",
     title: "The Whispering Flats",

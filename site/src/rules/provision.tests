@@ -11,5 +11,7 @@ test "a well on the way leaves only the steps before it to pack for" {
 
 test "a desert never gets more water than was searched with" {
   expect provision(scene_of("@ . . o . #", water: 6), 1000)?.start.water == 6
-  expect provision(scene_of("@ . . o . #", water: 5), 1000) is none
+  expect provision(scene_of("@ . . o . #", water: 5), 1000)?.start.water == 5
+  expect provision(scene_of("@ . . o . #", water: 3), 1000)?.start.water == 3
+  expect provision(scene_of("@ . . o . #", water: 2), 1000) is none
 }

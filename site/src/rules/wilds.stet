@@ -3,7 +3,7 @@ import random { Rng }
 import ./desert { Desert }
 import ./grid { Area, Cell }
 import ./journey { Hour, Level }
-import ./provision { provision }
+import ./provision { has_spare_sips, provision }
 import ./scene { Scene }
 import ./things { Kind, Thing }
 
@@ -35,7 +35,8 @@ fn discover(seed: Int) -> Desert {
   var rng = random.new(seed)
   loop {
     desert = provision(scatter(edit rng), patience) else continue
-    if desert.route.size >= fewest_steps and makes_a_backstop(desert) { return desert }
+    if desert.route.size < fewest_steps or not has_spare_sips(desert) { continue }
+    if makes_a_backstop(desert) { return desert }
   }
 }
 
