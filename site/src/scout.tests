@@ -26,6 +26,18 @@ test "when there's no way on, a hint offers to go back to where there was" {
   expect text_of(tab, ".canteen") == "5 sips left" and not tab.is_visible("Go back")
 }
 
+test "a hint doesn't pass off a search that gave up as a dead end" {
+  set_time_limit(120s)
+  tab = open_game("/?desert=drawn-w0w0r0000d00000rrw000t00wo0000000000r0000r")
+  walk(tab, "SNE")
+  tab.press("h")
+  wait(500ms)
+  said = text_of(tab, ".report")
+  walk(tab, "WNNNEESESSWWSEEEE")
+  expect tab.is_visible("Water, at last")
+  expect said == "There was a way on 1 step ago. There may be a later one, but the search gave up."
+}
+
 test "a hint that comes after the player has moved is dropped" {
   tab = open_game()
   tab.press("h")
