@@ -4,8 +4,9 @@ import ./search { is_hopeless, shortest_route }
 import ./walk { Walk }
 
 // The player should keep this many of their steps, and then follow the route of `rest`. That's a
-// Desert, so its route is sure to reach the oasis.
-pub data Hint { kept_steps: Int, rest: Desert }
+// Desert, so its route is sure to reach the oasis. A hint `is_sure` if it knows that no more steps
+// could have been kept.
+pub data Hint { kept_steps: Int, rest: Desert, is_sure: Bool = true }
 
 // Keeps as many steps as it can.
 pub fn advise(walk: Walk) -> Hint {
@@ -21,6 +22,15 @@ pub fn advise(walk: Walk) -> Hint {
   // It never takes back a step from which the oasis can be reached, unless the search gave up.
   claim every later in result.kept_steps + 1..walk.scenes.size {
     is_hopeless(walk.scenes[later]) or shortest_route(walk.scenes[later]) == :gave_up
+  }
+
+  // A player is only ever sent back without a warning from a real dead end.
+  claim if result.is_sure {
+    every later in result.kept_steps + 1..walk.scenes.size { is_hopeless(walk.scenes[later]) }
+  } else {
+    any later in result.kept_steps + 1..walk.scenes.size {
+      shortest_route(walk.scenes[later]) == :gave_up
+    }
   }
 
   for kept_steps in reverse 1..=walk.steps.size {
