@@ -6,7 +6,7 @@ import ./walk { Walk }
 // The player should keep this many of their steps, and then follow the route of `rest`. That's a
 // Desert, so its route is sure to reach the oasis. A hint `is_sure` if it knows that no more steps
 // could have been kept.
-pub data Hint { kept_steps: Int, rest: Desert, is_sure: Bool = true }
+pub data Hint { kept_steps: Int, rest: Desert, is_sure: Bool }
 
 // Keeps as many steps as it can.
 pub fn advise(walk: Walk) -> Hint {
@@ -33,11 +33,18 @@ pub fn advise(walk: Walk) -> Hint {
     }
   }
 
+  var is_sure = true
   for kept_steps in reverse 1..=walk.steps.size {
     scene = walk.scenes[kept_steps]
-    :route(route) = shortest_route(scene) else continue
-    return Hint { kept_steps, rest: Desert(scene, route) else panic("the search is faulty") }
+    match shortest_route(scene) {
+      :route(route) => {
+        rest = Desert(scene, route) else panic("the search is faulty")
+        return Hint { kept_steps, rest, is_sure }
+      }
+      :no_route => continue
+      :gave_up => is_sure = false
+    }
   }
 
-  Hint { kept_steps: 0, rest: walk.desert }
+  Hint { kept_steps: 0, rest: walk.desert, is_sure }
 }

@@ -41,6 +41,10 @@ pub fn tally(logbook: Logbook) -> Text {
 
 pub fn advice(hint: Hint, walk: Walk) -> Text {
   undone = walk.steps.size - hint.kept_steps
+  if not hint.is_sure {
+    return "There was a way on {steps(undone)} ago. There may be a later one, but the search gave up."
+  }
+
   if undone > 0 {
     return "No way on was found, but there was one {steps(undone)} ago."
   }
