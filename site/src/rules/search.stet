@@ -12,8 +12,11 @@ type Lead { scene: Scene, footprint: Size? }
 
 pub type Finding = route(List<Direction>) | no_route | gave_up
 
+// A browser gets through this many scenes in under a second.
+const usual_patience = 50_000
+
 // Gives up once it has looked onward from `patience` scenes.
-pub fn shortest_route(start: Scene, patience: Int = 50_000) -> Finding {
+pub fn shortest_route(start: Scene, patience: Int = usual_patience) -> Finding {
   claim if result is :route(route) { arrives(start, route) and takes_at_least(start, route.size) }
   claim if result == :no_route { is_hopeless(start) }
 

@@ -1,4 +1,5 @@
 import ./grid { Area, Cell }
+import ./journey { levels }
 import ./model { World }
 import ./samples { Placing, route_of, scattered, scene_of }
 import ./things { Kind, Thing }
@@ -51,8 +52,41 @@ test "it agrees with the plain model, among long walls and wells" (
   water: Canteen,
 ) {
   scene = scattered([Placing { ..oasis, kind: :oasis, is_solid: false }] + others, water)
+  finding = shortest_route(scene, patience: Int.max_value())
   match World.of(scene).fewest_steps() {
-    some(fewest) => expect shortest_route(scene) is :route(route) and route.size == fewest
-    none => expect shortest_route(scene) == :no_route
+    some(fewest) => expect finding is :route(route) and route.size == fewest
+    none => expect finding == :no_route
   }
+}
+
+test "several wells can outlast the search's usual patience" {
+  set_time_limit(120s)
+  well = Placing { kind: :well, x: 0, y: 0, length: 1, is_upright: false, is_solid: false }
+  placings = [
+    Placing { ..well, kind: :oasis },
+    Placing { ..well, kind: :palm, x: 1, y: 4 },
+    Placing { ..well, x: 3, y: 4 },
+    Placing { ..well, y: 2 },
+    Placing { ..well, x: 3, y: 3 },
+    Placing { ..well, x: 2, y: 4, is_solid: true },
+  ]
+  scene = scattered(placings, 9)
+  expect shortest_route(scene) == :gave_up
+  expect shortest_route(scene, patience: Int.max_value()) == :no_route
+}
+
+// A search from later in a walk has no more water in any layout, so it meets only some of these.
+test "a search never gives up on the journey, however the player has wandered" {
+  set_time_limit(120s)
+  start = levels[each(0..levels.size)].desert.start
+  var seen = Set.of([layout(start)]), leads = Deque<Scene>()
+  leads.push_back(start)
+  while leads.pop_front() is some(scene) {
+    for direction in Direction.all {
+      next = scene.after(direction) else continue
+      if not is_too_far(next) and seen.add(layout(next)) { leads.push_back(next) }
+    }
+  }
+
+  expect seen.size < usual_patience
 }
