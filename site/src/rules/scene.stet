@@ -19,7 +19,7 @@ pub type Scene {
   // Whatever is within arm's reach is solid.
   claim every thing in @things { thing.is_solid or not thing.area.is_beside(@traveler) }
 
-fn are_apart(things: [Thing]) -> Bool {
+spec fn are_apart(things: [Thing]) -> Bool {
   every j in 0..things.size {
     every i in 0..j { not things[i].area.overlaps(things[j].area) }
   }
@@ -32,8 +32,9 @@ pub fn Scene.new(ground: Area, traveler: Cell, take things: List<Thing>, water: 
       == (ground, traveler, old things, water)
   }
 
-  if water < 0 or not ground.has(traveler) or not are_apart(things) { return none }
-  for thing in things {
+  if water < 0 or not ground.has(traveler) { return none }
+  for i, thing in things {
+    if things[..i].any(other => other.area.overlaps(thing.area)) { return none }
     if thing.area.has(traveler) { return none }
     if thing.area.is_beside(traveler) and not thing.is_solid { return none }
   }
