@@ -42,7 +42,8 @@ fn discover(seed: Int) -> Desert {
 
 // Whether the route turns something solid before its last step.
 fn makes_a_backstop(desert: Desert) -> Bool {
-  late = desert.start.after_route(desert.route[..desert.route.size - 1]) else return false
+  late = desert.start.after_route(desert.route[..desert.route.size - 1])
+    else panic("a desert's route always works")
   late.things.any(thing => thing.is_solid and thing.kind != :rock)
 }
 
