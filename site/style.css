@@ -28,14 +28,14 @@ h2, h3 { font-family: var(--font-heading); letter-spacing: 0 }
 
 .sky {
   display: grid;
-  grid-template: "titles canteen tools" / 1fr auto 1fr;
+  grid-template: "titles gauges tools" / 1fr auto 1fr;
   align-items: center;
   align-content: start;
   gap: 0.4rem 1rem;
   padding: 1.1rem 1.6rem 0;
 }
 
-.traveling :is(.stage, .panel, .canteen, .titles h2) { visibility: hidden }
+.traveling :is(.stage, .panel, .gauges, .titles h2) { visibility: hidden }
 .waiting { position: absolute; inset: 35% 0 auto; text-align: center; font: 2rem var(--font-heading); text-shadow: 0 2px 12px #2a1028; animation: waver 0.9s infinite alternate }
 @keyframes waver { to { opacity: 0.5 } }
 
@@ -44,13 +44,18 @@ h2, h3 { font-family: var(--font-heading); letter-spacing: 0 }
 .titles h2 { margin: 0.15rem 0 0; font-size: clamp(1.15rem, 2.4vw, 2rem); font-weight: 500; line-height: 1.15 }
 .titles small { display: block; margin-top: 0.15rem; font: 0.8rem var(--font-sans); color: inherit; opacity: 0.85 }
 
+.gauges { grid-area: gauges; display: grid; justify-items: center; gap: 0.4rem }
+.taken { margin: 0; font-size: 0.8rem; line-height: 1.1; white-space: nowrap }
+
 button:not(.primary, .plain) { color: var(--cream); background: #ffffff14; border-color: #ffffff30 }
 button:not(.primary, .plain, :disabled):hover { background: #ffffff2c }
 button { touch-action: manipulation }
 
 @media (width < 40rem) {
-  .sky { grid-template: "titles tools" "canteen canteen" / 1fr auto; column-gap: 0.4rem; padding: 0.75rem 0.8rem 0 }
+  .sky { grid-template: "titles tools" "gauges gauges" / 1fr auto; column-gap: 0.4rem; padding: 0.75rem 0.8rem 0 }
   .titles h1 { font-size: 0.65rem; letter-spacing: 0.12em }
+  .gauges { display: flex; justify-content: space-between }
+  .taken { display: grid; place-content: center; flex: 0 0 4.4rem; border-radius: 1.1rem; background: var(--panel); text-align: center }
 }
 
 /* On a phone that's held sideways, the panel goes beside the desert. */

@@ -6,6 +6,7 @@ import ./commands
 import ./easel
 import ./game
 import ./panel { Panel }
+import ./rules/words
 import ./scenery { Scenery }
 import ./sheets { Sheets }
 import ./sounds
@@ -25,7 +26,10 @@ view Page() {
         <h1>"Corner the Mirage"</h1>
         <h2>{game.level.title} <small>{game.place.caption()}</small></h2>
       </div>
-      <Canteen/>
+      <div class="gauges">
+        <Canteen/>
+        <p class="taken"><span>{words.steps(game.walk.steps.size)}</span>" taken"</p>
+      </div>
       <Tools/>
     </header>
     <div class="land">

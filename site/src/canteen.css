@@ -1,4 +1,4 @@
-.canteen { grid-area: canteen; display: grid; justify-items: center; gap: 0.45rem }
+.canteen { display: grid; justify-items: center; gap: 0.45rem }
 .canteen.low { --water: #ffb08a }
 p { margin: 0; white-space: nowrap; line-height: 1 }
 strong { font: 700 2.1rem/1 var(--font-heading); color: var(--water) }
@@ -23,6 +23,6 @@ strong { font: 700 2.1rem/1 var(--font-heading); color: var(--water) }
 }
 
 @media (width < 40rem) {
-  .canteen { display: flex; justify-self: start; align-items: center; gap: 0.6rem; padding: 0.35rem 0.8rem; border-radius: 1.1rem; background: var(--panel) }
+  .canteen { display: flex; align-items: center; gap: 0.6rem; padding: 0.35rem 0.8rem; border-radius: 1.1rem; background: var(--panel) }
   .drops { max-width: none }
 }

@@ -5,7 +5,7 @@ import ./rules/grid { Direction }
 import ./scout
 import ./sheets { Sheet }
 
-pub type Order = step(Direction) | undo | restart | hint | open(Sheet)
+pub type Order = step(Direction) | undo | redo | restart | hint | open(Sheet)
 
 pub const main_keys: List<Command<Order>> = [
   Command { id: Order.step(:north), label: "Step north", keys: "up" },
@@ -13,6 +13,7 @@ pub const main_keys: List<Command<Order>> = [
   Command { id: Order.step(:south), label: "Step south", keys: "down" },
   Command { id: Order.step(:east), label: "Step east", keys: "right" },
   Command { id: Order.undo, label: "Undo", keys: "z" },
+  Command { id: Order.redo, label: "Redo", keys: "y" },
   Command { id: Order.restart, label: "Restart", keys: "r" },
   Command { id: Order.hint, label: "Hint", keys: "h" },
   Command { id: Order.open(:map), label: "Map", keys: "m" },
@@ -35,6 +36,7 @@ pub fn press(event: KeyEvent) {
     // Water is scarce, so a key that's held down takes only one step.
     :step(direction) => if not event.repeat { game.step(direction) }
     :undo => game.undo()
+    :redo => game.redo()
     :restart => game.restart()
     :hint => scout.look()
     :open(sheet) => sheets.open(sheet)

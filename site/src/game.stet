@@ -71,6 +71,7 @@ pub fn step(direction: Direction) {
 fn record(finished: Visit) { @saved.change(it => it.record(finished)) }
 
 pub fn undo() { rewind(max(@walk.steps.size - 1, 0)) }
+pub fn redo() { step(@walk.ahead.first() else return) }
 pub fn restart() { rewind(0) }
 
 pub fn rewind(step_count: Int) {

@@ -11,6 +11,6 @@ button :global(svg) { rotate: var(--turn) }
 .south { grid-area: south; --turn: 180deg }
 .west { grid-area: west; --turn: 270deg }
 
-@media (width < 40rem) {
+@media (width < 54rem), (height < 32rem) {
   .pad { grid-template-rows: 2.65rem 2.65rem }
 }

@@ -19,15 +19,18 @@ p { color: #e3c9b4 }
 h2 { display: flex; align-items: center; gap: 0.7rem; font-size: 1.5rem }
 .note { font: 1.2rem/1.2 var(--font-heading); color: var(--cream) }
 .hint, .tally { color: var(--gold) }
-.buttons { display: flex; gap: 0.5rem }
-.buttons > * { min-height: 2.75rem }
+
+/* The two lines of buttons are level with the pad's. */
+.buttons { display: grid; grid-auto-rows: 2.3rem; gap: 3px; min-width: 18rem }
+.line { display: flex; gap: 3px }
+.line > * { flex: auto; min-height: 0; height: auto; border-radius: 9px; white-space: nowrap }
 
 @media (width < 54rem), (height < 32rem) {
   .panel { flex-wrap: wrap; justify-content: space-between; gap: 0.4rem; margin-bottom: 0.5rem; padding: 0.6rem 0.8rem }
   .words { flex-basis: 100%; min-height: 5.75rem }
   .note { font-size: 1.05rem }
-  .buttons { flex: 1; align-items: center; gap: 0.3rem; min-height: 5.5rem }
-  .buttons > * { flex: 1; flex-direction: column; gap: 0.2rem; height: 4rem; padding-inline: 0.2rem; white-space: nowrap }
+  .buttons { flex: 1; grid-auto-rows: 2.65rem; min-width: 0 }
+  .line > * { flex-direction: column; gap: 0.15rem; padding: 0 0.2rem; font-size: 0.8rem; line-height: 1 }
 }
 
 @media (height < 32rem) and (width >= 40rem) {

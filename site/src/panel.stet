@@ -24,16 +24,27 @@ pub view Panel() {
       }
     </div>
     <div class="buttons">
-      <button disabled={game.walk.steps.is_empty()} on.click={game.undo()}>
-        <Icon name={icons.undo_2}/>"Undo"
-      </button>
-      <button disabled={game.walk.steps.is_empty()} on.click={game.restart()}>
-        <Icon name={icons.rotate_ccw}/>"Restart"
-      </button>
-      if game.outcome == :arrived { <Onward/> } else { <HintButton/> }
+      <History/>
+      <div class="line">
+        if game.outcome == :arrived { <Onward/> } else { <HintButton/> }
+      </div>
     </div>
     if game.outcome == :walking { <Pad/> }
   </footer>
+}
+
+view History() {
+  <div class="line">
+    <button disabled={game.walk.steps.is_empty()} on.click={game.undo()}>
+      <Icon name={icons.undo_2}/>"Undo"
+    </button>
+    <button disabled={game.walk.ahead.is_empty()} on.click={game.redo()}>
+      <Icon name={icons.redo_2}/>"Redo"
+    </button>
+    <button disabled={game.walk.steps.is_empty()} on.click={game.restart()}>
+      <Icon name={icons.rotate_ccw}/>"Restart"
+    </button>
+  </div>
 }
 
 view Report() {

@@ -51,3 +51,9 @@ pub fn walk(tab: BrowserTab, letters: Str) {
 }
 
 pub fn text_of(tab: BrowserTab, selector: Str) -> Text { tab.texts(css(selector)).join(" | ") }
+
+// Where the traveler is and what's in the canteen, as in "column 1, row 3 with 9".
+pub fn standing(tab: BrowserTab) -> Text {
+  (_, some(rest)) = tab.name_of(css("#desert")).cut_text("You are at ") else panic("nobody's there")
+  "{rest.cut('.').0} with {text_of(tab, ".canteen strong")}"
+}

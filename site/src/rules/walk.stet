@@ -1,22 +1,25 @@
-// One attempt at a desert, with every step that has been taken so far.
+// One attempt at a desert, with the steps that have been taken and those that were taken back.
 import ./desert { Desert }
 import ./grid { Direction }
-import ./scene { Scene }
+import ./scene { Scene, stepped_through }
 import ./things { Thing }
 
 pub type Walk {
   pub readonly desert: Desert,
   pub readonly steps: List<Direction>,
   pub readonly scenes: List<Scene>,
+  pub readonly ahead: List<Direction>,  // The next one to redo comes first.
 }
   // However a walk is stepped and rewound, each of its scenes follows from the last by the rules.
   claim @scenes.size == @steps.size + 1 and @scenes[0] == @desert.start
   claim every i, direction in @steps { @scenes[i].after(direction) == @scenes[i + 1] }
+  // A step that's redone is never refused.
+  claim stepped_through(@scenes[@steps.size], @ahead) is not none
 
 pub fn Walk.new(desert: Desert) -> Walk {
-  claim result.desert == desert and result.steps.is_empty()
+  claim result.desert == desert and result.steps.is_empty() and result.ahead.is_empty()
 
-  Walk { desert, steps: [], scenes: [desert.start] }
+  Walk { desert, steps: [], scenes: [desert.start], ahead: [] }
 }
 
 pub fn Walk.now(self) -> read Scene {
@@ -33,7 +36,13 @@ pub fn Walk.step(edit self, direction: Direction) {
     @steps == old @steps + [direction] and @desert == old @desert
   }
 
+  // Retaking the next step keeps the rest ahead, and any other step drops them.
+  claim if old @now().after(direction) is not none {
+    if old @ahead.first() == direction { @ahead == (old @ahead)[1..] } else { @ahead.is_empty() }
+  }
+
   next = @now().after(direction) else return
+  if @ahead.first() == direction { _ = @ahead.remove(0) } else { @ahead.clear() }
   @steps.push(direction)
   @scenes.push(next)
 }
@@ -44,6 +53,10 @@ pub fn Walk.rewind(edit self, step_count: Int) {
   claim @scenes == (old @scenes)[..step_count + 1]
   claim @steps == (old @steps)[..step_count] and @desert == old @desert
 
+  // No step is thrown away.
+  claim @steps + @ahead == old @steps + old @ahead
+
+  @ahead = @steps[step_count..] + @ahead
   @steps.truncate(step_count)
   @scenes.truncate(step_count + 1)
 }

@@ -66,7 +66,7 @@ pub fn objection(refused: Objection) -> Text {
   }
 }
 
-fn steps(count: Int) -> Text { count.with_noun("step", "steps") }
+pub fn steps(count: Int) -> Text { count.with_noun("step", "steps") }
 
 pub fn excuse(refusal: Refusal) -> Text {
   match refusal {
