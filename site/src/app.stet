@@ -9,13 +9,14 @@ import ./panel { Panel }
 import ./rules/words
 import ./scenery { Scenery }
 import ./sheets { Sheets }
+import ./shelf
 import ./sounds
 import ./stage { Stage }
 import ./tools { Tools }
 
 // No handler can write to the browser's storage except through these, so a best walk is only ever
 // saved by recording a visit.
-claim never uses Storage.set except [game.record, easel.keep, sounds.toggle]
+claim never uses Storage.set except [game.record, shelf.keep, shelf.drop, easel.keep, sounds.toggle]
 
 view Page() {
   <main class="game dark" class.traveling={game.is_traveling} on.keydown={commands.press(event)}>

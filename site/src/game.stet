@@ -10,6 +10,7 @@ import ./rules/logbook { Logbook }
 import ./rules/place { Place }
 import ./rules/scene { Refusal }
 import ./rules/visit { Visit }
+import ./shelf
 import ./sounds
 
 live saved = storage.slot("corner-the-mirage.logbook", Logbook())
@@ -36,11 +37,10 @@ task follow_address {
   name = router.query("desert") else return router.replace(@logbook.bookmark().link())
   wanted = Place.named(name) else return turn_back()
 
-  // The player has gone Back before another desert was found, so their walk goes on.
-  if wanted == @place { return }
-
-  // The journey's deserts are ready, and needn't wait for a worker to start.
-  found = if wanted is :journey(_) {
+  // The open desert and the journey's are ready, and needn't wait for a worker to start.
+  found = if wanted == @place {
+    some(@visit.afresh())
+  } else if wanted is :journey(_) {
     Visit.at(wanted)
   } else {
     await errands.run(() => Visit.at(wanted))
@@ -54,8 +54,8 @@ fn turn_back() {
   router.replace(@logbook.bookmark().link())
 }
 
-fn open(take found: Visit) {
-  @visit = found
+fn open(start: Visit) {
+  @visit = shelf.resume(start)
   @refusal = none
 }
 
@@ -64,6 +64,7 @@ pub fn step(direction: Direction) {
   @refusal = @walk.now().refusal(direction)
   if @refusal is not none { return sounds.play(:refusal) }
   @visit.step(direction)
+  shelf.keep(@visit)
   sounds.play(cue_for(@walk))
   if @outcome == :arrived { record(@visit) }
 }
@@ -76,6 +77,10 @@ pub fn restart() { rewind(0) }
 
 pub fn rewind(step_count: Int) {
   if @is_traveling { return }
-  @visit.rewind(step_count)
   @refusal = none
+
+  // With nothing to take back, a walk that another tab has kept since mustn't be written over.
+  if step_count == @walk.steps.size { return }
+  @visit.rewind(step_count)
+  shelf.keep(@visit)
 }

@@ -1,4 +1,5 @@
 // The squares that a desert is measured in. x grows to the east, and y to the south.
+import json { Json }
 
 pub table Direction | dx: Int | dy: Int {
   north             | 0       | -1
@@ -6,6 +7,8 @@ pub table Direction | dx: Int | dy: Int {
   south             | 0       | 1
   west              | -1      | 0
 }
+
+Direction is Json
 
 pub data Cell { x: Int, y: Int }
 

@@ -1,6 +1,7 @@
 // A walk, together with the place that it's in.
 import ./grid { Direction }
 import ./journey { Level }
+import ./kept { KeptWalk }
 import ./place { Place }
 import ./walk { Walk }
 
@@ -15,6 +16,20 @@ pub fn Visit.at(place: Place) -> Visit? {
 
   level = try place.level()
   Visit { place, level, walk: Walk(level.desert) }
+}
+
+// A new visit to the same place, which needs no search.
+pub fn Visit.afresh(self) -> Visit {
+  claim result.place == @place and result.walk == Walk(@level.desert)
+
+  Visit { place: @place, level: @level, walk: Walk(@level.desert) }
+}
+
+pub fn Visit.resuming(self, kept: KeptWalk) -> Visit? {
+  claim (result is none) == (kept.resumed(@level.desert) is none)
+  claim if result is some(visit) { visit.place == @place and visit.walk == kept.resumed(@level.desert) }
+
+  Visit { place: @place, level: @level, walk: try kept.resumed(@level.desert) }
 }
 
 pub fn Visit.step(edit self, direction: Direction) {

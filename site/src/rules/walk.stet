@@ -22,6 +22,17 @@ pub fn Walk.new(desert: Desert) -> Walk {
   Walk { desert, steps: [], scenes: [desert.start], ahead: [] }
 }
 
+// At the start, with all of this route ahead. It's none if the rules refuse one of the steps.
+pub fn Walk.facing(desert: Desert, route: [Direction]) -> Walk? {
+  claim (result is none) == (stepped_through(desert.start, route) is none)
+  claim if result is some(walk) {
+    walk.desert == desert and walk.steps.is_empty() and walk.ahead == route
+  }
+
+  if desert.start.after_route(route) is none { return none }
+  Walk { desert, steps: [], scenes: [desert.start], ahead: route }
+}
+
 pub fn Walk.now(self) -> read Scene {
   claim @scenes.last() == result
 

@@ -1,0 +1,110 @@
+import test_tabs { css, wait }
+import ./player { open_game, standing, text_of, walk }
+
+with test_tabs
+
+const dropped = "The walk that was kept here was damaged, and has been dropped."
+
+test "a walk resumes where it was left, with its steps behind and ahead" {
+  tab = open_game("/?desert=11")
+  walk(tab, "SWWWN")
+  tab.click("Undo")
+  tab.visit("/?desert=1")
+  tab.reload()
+  tab.click("Map")
+  tab.click(css(".name", text: "11. Sweet Water"))
+  expect standing(tab) == "column 3, row 3 with 8"
+  expect tab.name_of(css("#desert")).contains("Solid well")
+  tab.click("Undo")
+  expect standing(tab) == "column 4, row 3 with 4"
+  expect tab.name_of(css("#desert")).contains("Mirage well")
+  for _ in 0..2 { tab.click("Redo") }
+  expect standing(tab) == "column 3, row 2 with 7"
+}
+
+test "every kind of desert resumes its walk after a reload" {
+  set_time_limit(120s)
+  name = each("1", "wild-3", "2027-01-09", "drawn-00000000000000t00o00r000000000000000000000")
+  tab = open_game("/?desert={name}")
+  start = tab.name_of(css("#desert"))
+  walk(tab, "NESW")
+  (left, water) = (tab.name_of(css("#desert")), text_of(tab, ".gauges"))
+  expect tab.is_enabled("Undo")
+  tab.reload()
+  wait(300ms)
+  expect tab.name_of(css("#desert")) == left and text_of(tab, ".gauges") == water
+  for _ in 0..4 { tab.press("z") }
+  expect tab.name_of(css("#desert")) == start and tab.is_disabled("Undo")
+}
+
+test "a dry walk resumes dry, and one that arrived resumes at its start" {
+  tab = open_game()
+  walk(tab, "NSNSNSNSN")
+  tab.reload()
+  expect tab.is_visible("The canteen is dry")
+  tab.click("Restart")
+  walk(tab, "EEEE")
+  tab.reload()
+  expect standing(tab) == "column 1, row 3 with 9"
+  for _ in 0..4 { tab.press("y") }
+  expect tab.is_visible("Water, at last")
+}
+
+test "a damaged walk is dropped with a notice, and costs no other walk and no best" {
+  (steps, ahead) = each((`["up"]`, "[]"), (`["west"]`, "[]"), (`["east"]`, `["south","south"]`))
+  tab = open_game()
+  walk(tab, "EEEE")
+  tab.click("Undo")
+  text = `{"steps":` + steps + `,"ahead":` + ahead + `,"changed_at":"2027-01-09T00:00:00.000Z"}`
+  tab.store(:local, "corner-the-mirage.walk/2", text)
+  tab.visit("/?desert=2")
+  expect tab.is_visible(dropped) and standing(tab) == "column 1, row 4 with 12"
+  expect tab.is_disabled("Redo")
+  tab.reload()
+  expect not tab.is_visible(dropped)
+  tab.visit("/?desert=1")
+  expect standing(tab) == "column 4, row 3 with 6"
+  tab.click("Map")
+  expect text_of(tab, ".total") == "3 of 60 stars"
+}
+
+test "two tabs in different deserts keep each other's walks" {
+  (first, second) = (open_game("/?desert=1"), open_game("/?desert=2"))
+  walk(first, "EE")
+  walk(second, "NN")
+  walk(first, "E")
+  first.reload()
+  second.reload()
+  expect text_of(first, ".canteen") == "6 sips left"
+  expect text_of(second, ".canteen") == "10 sips left"
+}
+
+test "in one desert the walk changed last is kept, and a key that does nothing isn't a change" {
+  (first, second, idle) = (open_game(), open_game(), open_game())
+  walk(first, "EE")
+  walk(second, "S")
+  expect standing(first) == "column 3, row 3 with 7"
+  for key in ["z", "y", "r", "left"] { idle.press(key) }
+  idle.reload()
+  expect standing(idle) == "column 1, row 4 with 8"
+  first.press("z")
+  second.reload()
+  expect standing(second) == "column 2, row 3 with 8" and second.is_enabled("Redo")
+}
+
+test "when the browser is full the player is told once, and the page still keeps the walk" {
+  tab = open_game("/?desert=2")
+  tab.set_storage_full(true)
+  walk(tab, "NN")
+  expect tab.count(css(".toast"), showing: "This walk couldn't be saved") == 1
+  for name in ["1. First Light", "2. Out of Line"] {
+    tab.press("m")
+    tab.click(css(".name", text: name))
+  }
+
+  expect standing(tab) == "column 1, row 2 with 10"
+  tab.set_storage_full(false)
+  walk(tab, "E")
+  tab.reload()
+  expect standing(tab) == "column 2, row 2 with 9"
+}
