@@ -16,6 +16,7 @@ h3 { margin: 0 0 0.3rem; font-size: 1.15rem; font-weight: 500 }
 .stop:hover { background: #ffffff14 }
 .stop[aria-current] { background: #ffd16624; box-shadow: inset 0 0 0 1.5px var(--gold) }
 .name { font-size: 0.9rem; line-height: 1.25 }
+.marks { display: flex; align-items: center; justify-content: space-between; min-height: 1.25rem }
 
 @media (width < 48rem) {
   .stops { grid-template-columns: repeat(auto-fill, minmax(8.5rem, 1fr)) }

@@ -38,3 +38,17 @@ test "each miniature shows its own desert" {
     expect (color.b > color.r) == has_oasis
   }
 }
+
+test "the map marks a walk from its first step until it arrives, even in another tab" {
+  (tab, other) = (open_game("/?desert=2"), open_game("/?desert=1"))
+  tab.click("Map")
+  expect tab.count(css(".progress")) == 0 and tab.count(css(".unfinished")) == 0
+  walk(other, "E")
+  expect text_of(tab, ".stop[href='?desert=1'] .progress") == "1 step in"
+  expect tab.count(css(".progress")) == 1
+  walk(other, "EEE")
+  expect tab.count(css(".progress")) == 0
+  other.press("z")
+  wait(100ms)
+  expect text_of(tab, ".progress") == "3 steps in"
+}

@@ -79,3 +79,51 @@ test "a key that's pressed while a desert is being found doesn't walk in the one
   tab.click("Map")
   expect text_of(tab, ".total") == "0 of 60 stars" and tab.is_disabled("Undo")
 }
+
+fn take_one_step(tab: BrowserTab) {
+  for key in ["up", "right", "down", "left"] {
+    if tab.is_disabled("Undo") { tab.press(key) }
+  }
+}
+
+fn listed(seeds: [Int]) -> List<Text> { seeds.map(seed => "Uncharted no. {seed} 1 step in") }
+
+test "the map lists the five unfinished walks off the journey that were changed last" {
+  set_time_limit(5m)
+  tab = open_game()
+  for name in ["wild-1", "wild-2", "wild-3", "wild-4", "wild-5", "wild-6", "3"] {
+    tab.visit("/?desert={name}")
+    wait(100ms)
+    take_one_step(tab)
+  }
+
+  tab.click("Map")
+  expect tab.texts(css(".unfinished a")) == listed([6, 5, 4, 3, 2])
+  tab.visit("/?desert=wild-1")
+  wait(100ms)
+  expect text_of(tab, ".taken") == "1 step taken"
+  tab.click("Map")
+  tab.click(css(".unfinished a:first-child"))
+  wait(100ms)
+  expect tab.address() == "/?desert=wild-6"
+  tab.click("Restart")
+  tab.click("Map")
+  expect tab.texts(css(".unfinished a")) == listed([5, 4, 3, 2, 1])
+}
+
+test "a walk is listed as the latest even if the clock has been set back since the one before" {
+  set_time_limit(120s)
+  tab = open_game()
+  later = `"2030-01-01T00:00:00.000Z"`
+  tab.store(:local, "corner-the-mirage.latest-change", later)
+  text = `{"steps":["north"],"ahead":[],"changed_at":` + later + "}"
+  tab.store(:local, "corner-the-mirage.walk/2027-03-01", text)
+  tab.store(:local, "corner-the-mirage.walk/wild-4", "[nonsense")
+  tab.visit("/?desert=drawn-00000000000000t00o00r000000000000000000000")
+  wait(100ms)
+  walk(tab, "EE")
+  tab.click("Map")
+  expect text_of(tab, ".unfinished a")
+    == "Drawn by a player 2 steps in | Desert of 2027-03-01 1 step in"
+  expect text_of(tab, ".beyond .progress") == "1 step in"
+}

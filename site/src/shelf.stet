@@ -5,9 +5,10 @@ import storage
 import widgets/toasts
 import ./rules/kept { KeptWalk }
 import ./rules/place { Place }
+import ./rules/unfinished { Unfinished }
 import ./rules/visit { Visit }
 
-const prefix = "corner-the-mirage.walk/"
+pub const prefix = "corner-the-mirage.walk/"
 
 live latest_change =
   storage.slot("corner-the-mirage.latest-change", Moment.epoch(), shows_notice: false)
@@ -58,4 +59,16 @@ pub fn resume(start: Visit) -> Visit {
 fn drop(place: Place) {
   _ = Storage.set(:local, key_for(place), none)
   toasts.show("The walk that was kept here was damaged, and has been dropped.", kind: :warning)
+}
+
+// A walk that can't be read is left out here, and dropped when its desert opens.
+pub fn unfinished() -> List<Unfinished> {
+  var walks = copy @unsaved
+  for key in Storage.keys(:local) {
+    place = Place.named(key.strip_prefix(prefix) else continue) else continue
+    kept = json.try_decode<KeptWalk>(Storage.get(:local, key) else continue) else continue
+    if not walks.has(place) { walks[place] = kept }
+  }
+
+  walks.map((place, kept) => Unfinished.of(place, kept)).filter_map(walk => walk)
 }

@@ -12,6 +12,7 @@ test "a walk resumes where it was left, with its steps behind and ahead" {
   tab.visit("/?desert=1")
   tab.reload()
   tab.click("Map")
+  expect text_of(tab, ".stop[href='?desert=11'] .progress") == "4 steps in"
   tab.click(css(".name", text: "11. Sweet Water"))
   expect standing(tab) == "column 3, row 3 with 8"
   expect tab.name_of(css("#desert")).contains("Solid well")
