@@ -13,7 +13,8 @@ import ./rules/visit { Visit }
 import ./shelf
 import ./sounds
 
-live saved = storage.slot("corner-the-mirage.logbook", Logbook())
+// A browser has no lock, so of two tabs that save at once, the one that lost has to save again.
+live saved = storage.slot("corner-the-mirage.logbook", Logbook(), on.outside_change: record(@visit))
 pub live logbook = @saved.value
 
 var visit = Visit.at(:journey(1)) else panic("every stop has a desert")
@@ -66,10 +67,12 @@ pub fn step(direction: Direction) {
   @visit.step(direction)
   shelf.keep(@visit)
   sounds.play(cue_for(@walk))
-  if @outcome == :arrived { record(@visit) }
+  record(@visit)
 }
 
-fn record(finished: Visit) { @saved.change(it => it.record(finished)) }
+fn record(latest: Visit) {
+  if latest.walk.now().outcome() == :arrived { @saved.change(it => it.record(latest)) }
+}
 
 pub fn undo() { rewind(max(@walk.steps.size - 1, 0)) }
 pub fn redo() { step(@walk.ahead.first() else return) }

@@ -62,7 +62,28 @@ test "a logbook that was saved before is read, and an arrival adds only its own 
   tab.visit("/?desert={drawing}")
   wait(300ms)
   walk(tab, "EEEE")
-  expect tab.stored(:local, key) == `{"fewest_steps":{"1":6,"wild-3":11,"` + drawing + `":4}}`
+  counts = `"fewest_steps":{"1":6,"wild-3":11,"` + drawing + `":4}`
+  expect tab.stored(:local, key) == `{` + counts + `,"routes":{"` + drawing + `":"EEEE"}}`
+}
+
+test "arriving by Redo counts" {
+  tab = open_game()
+  walk(tab, "EEEE")
+  tab.click("Undo")
+  tab.store(:local, "corner-the-mirage.logbook", none)
+  tab.press("y")
+  tab.click("Map")
+  expect text_of(tab, ".total") == "3 of 60 stars"
+}
+
+test "a best survives another tab's save that crossed with its own" {
+  tab = open_game()
+  walk(tab, "EEEE")
+  tab.store(:local, "corner-the-mirage.logbook", `{"fewest_steps":{"2":6}}`)
+  wait(100ms)
+  tab.reload()
+  tab.click("Map")
+  expect text_of(tab, ".total") == "6 of 60 stars"
 }
 
 test "the game can be played when what was saved is damaged, and nothing more can be" {

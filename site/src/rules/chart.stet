@@ -24,6 +24,13 @@ table direction_of(letter: u8) -> Direction? {
   else => none
 }
 
+table letter_of(direction: Direction) -> u8 {
+  :north => 'N'
+  :east  => 'E'
+  :south => 'S'
+  :west  => 'W'
+}
+
 // Returns none if the picture is ragged, has an unknown mark, or isn't a valid scene.
 pub fn read_scene(picture: Str, water: Int) -> Scene? {
   rows = picture.lines().map(line => line.replace(" ", ""))
@@ -67,4 +74,12 @@ fn run_length(rows: [Text], from: Cell, direction: Direction) -> Int {
 pub fn read_route(letters: Str) -> List<Direction>? {
   route = letters.bytes.filter_map(direction_of)
   if route.size == letters.size { route } else { none }
+}
+
+pub fn write_route(route: [Direction]) -> Text {
+  claim read_route(result) == route
+
+  var letters = ""
+  for direction in route { letters.push(letter_of(direction)) }
+  letters
 }

@@ -16,3 +16,4 @@ test "a faulty chart is refused" {
 expect read_scene("@ . o", -1) is none
 expect read_route("NESW") == some([:north, :east, :south, :west])
 expect read_route("NX") is none
+expect write_route([:north, :east, :south, :west]) == "NESW"

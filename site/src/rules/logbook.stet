@@ -1,8 +1,11 @@
 // The player's best walk in each desert, and the stars that it earns.
 import json { Json }
+import ./chart
 import ./desert { Desert }
+import ./grid { Direction }
 import ./journey { levels }
 import ./place { Place, Stop }
+import ./scene { arrives }
 import ./visit { Visit }
 
 pub const most_stars = 3
@@ -16,8 +19,9 @@ pub fn stars_for(step_count: Int, desert: Desert) -> Int {
   if step_count <= desert.route.size + 2 { 2 } else { 1 }
 }
 
-// The keys are the places' names.
-pub type Logbook { fewest_steps: Map<Text, Int> = Map() }
+// The keys are the places' names. A route is kept as letters, so that one that's damaged can't make
+// the whole logbook unreadable. A best that was saved before routes were kept has none.
+pub type Logbook { fewest_steps: Map<Text, Int> = Map(), routes: Map<Text, Text> = Map() }
   // Nothing that's done to a logbook loses a best walk, or makes it worse.
   claim every method { keeps_every_best(old self, self) }
 
@@ -33,6 +37,20 @@ pub fn Logbook.new() -> Logbook { Logbook {} }
 
 pub fn Logbook.best(self, place: Place) -> Int? { @fewest_steps.get(place.name()) }
 
+// The steps of the best walk in the place that's being visited, if they're known.
+pub fn Logbook.best_route(self, visit: Visit) -> List<Direction>? {
+  claim if result is some(route) {
+    arrives(visit.level.desert.start, route) and @best(visit.place) == route.size
+  }
+
+  route = try chart.read_route(try @routes.get(visit.place.name()))
+  if @best(visit.place) != route.size or Desert(visit.level.desert.start, route) is none {
+    return none
+  }
+
+  route
+}
+
 // Does nothing unless the walk has reached the oasis.
 pub fn Logbook.record(edit self, visit: Visit) {
   spec taken = visit.walk.steps.size
@@ -42,15 +60,35 @@ pub fn Logbook.record(edit self, visit: Visit) {
     identical(self, old self)
   }
 
+  // An equal walk gives its steps only to a best that has none.
+  spec is_new_best = match old @best(visit.place) {
+    some(best) => taken < best or taken == best and old @best_route(visit) is none
+    none => true
+  }
+
+  claim if visit.walk.now().outcome() == :arrived and is_new_best {
+    @best_route(visit) == visit.walk.steps
+  } else {
+    identical(self, old self)
+  }
+
   // Arriving in one desert doesn't add, change or remove the best walk of any other.
   claim every name: Text {
     name == visit.place.name() or @fewest_steps.get(name) == (old @fewest_steps).get(name)
   }
 
+  claim every name: Text {
+    name == visit.place.name() or @routes.get(name) == (old @routes).get(name)
+  }
+
   if visit.walk.now().outcome() != :arrived { return }
   step_count = visit.walk.steps.size
-  edit best = @fewest_steps.get_or_insert(visit.place.name(), step_count)
-  best = min(best, step_count)
+  if @best(visit.place) is some(best) {
+    if best < step_count or best == step_count and @best_route(visit) is not none { return }
+  }
+
+  @fewest_steps[visit.place.name()] = step_count
+  @routes[visit.place.name()] = chart.write_route(visit.walk.steps)
 }
 
 pub fn Logbook.stars_at(self, stop: Stop) -> Int {

@@ -17,6 +17,26 @@ test "only a walk that arrives is recorded, and only the best is kept" {
   }
 }
 
+test "a best keeps its steps until a shorter walk replaces them" {
+  var logbook = Logbook {}
+  for (steps, best) in [("SNNNEEEE", "SNNNEEEE"), ("NNEEEE", "NNEEEE"), ("ENNEEE", "NNEEEE")] {
+    logbook.record(visit_to(2, steps))
+    expect logbook.best_route(visit_to(2, "")) == route_of(best)
+  }
+}
+
+test "a best whose steps are missing or wrong gets them from the first walk that equals it" {
+  var logbook = json.decode<Logbook>(`{"fewest_steps":{"2":6}}`)
+  if each(none, some("nonsense"), some("NNEEEW"), some("SNNNEEEE")) is some(letters) {
+    logbook.routes["2"] = letters
+  }
+
+  logbook.record(visit_to(2, "SNNNEEEE"))
+  expect logbook.stars_at(2) == 3 and logbook.best_route(visit_to(2, "")) is none
+  logbook.record(visit_to(2, "NENEEE"))
+  expect logbook.stars_at(2) == 3 and logbook.best_route(visit_to(2, "")) == route_of("NENEEE")
+}
+
 test "each desert keeps a best of its own" {
   var logbook = Logbook {}
   logbook.record(visit_to(2, "NNEEEE"))
