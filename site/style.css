@@ -47,9 +47,12 @@ h2, h3 { font-family: var(--font-heading); letter-spacing: 0 }
 .gauges { grid-area: gauges; display: grid; justify-items: center; gap: 0.4rem }
 .taken { margin: 0; font-size: 0.8rem; line-height: 1.1; white-space: nowrap }
 
-button:not(.primary, .plain) { color: var(--cream); background: #ffffff14; border-color: #ffffff30 }
-button:not(.primary, .plain, :disabled):hover { background: #ffffff2c }
+:is(button, .button):not(.primary, .plain) { color: var(--cream); background: #ffffff14; border-color: #ffffff30 }
+:is(button, .button):not(.primary, .plain, :disabled):hover { background: #ffffff2c }
 button { touch-action: manipulation }
+
+/* A notice mustn't cover the panel's buttons. */
+.toasts { --toasts-inset: auto 1rem 7.5rem auto }
 
 @media (width < 40rem) {
   .sky { grid-template: "titles tools" "gauges gauges" / 1fr auto; column-gap: 0.4rem; padding: 0.75rem 0.8rem 0 }
@@ -64,4 +67,5 @@ button { touch-action: manipulation }
   .sky { padding: 0.4rem 1rem 0.6rem }
   .titles h1 { font-size: 0.65rem }
   .land { grid-template: minmax(12rem, 1fr) / minmax(0, 1fr) 21rem }
+  .toasts { --toasts-inset: auto auto 1rem 1rem }
 }

@@ -21,6 +21,10 @@ var visit = Visit.at(:journey(1)) else panic("every stop has a desert")
 pub live place = @visit.place
 pub live level = @visit.level
 pub live walk = @visit.walk
+pub live is_watching = @visit.is_watched
+
+// Whether a watched walk is going on by itself.
+pub var is_playing = false
 
 // Why the player's last step was refused, if it was.
 pub var refusal: Refusal? = none
@@ -31,10 +35,12 @@ pub live is_traveling = router.query("desert") is some(name) and Place.named(nam
 pub live is_last_stop = @place == :journey(levels.size)
 pub live outcome = @walk.now().outcome()
 
-// The address says which desert is open, so links, bookmarks and Back all work.
+// The address says which desert is open and which walk is watched, so links, bookmarks and Back all
+// work.
 task follow_address {
-  restart on router.query("desert")
+  restart on router.query("desert"), router.query("walk")
 
+  @is_playing = false
   name = router.query("desert") else return router.replace(@logbook.bookmark().link())
   wanted = Place.named(name) else return turn_back()
 
@@ -56,34 +62,75 @@ fn turn_back() {
 }
 
 fn open(start: Visit) {
-  @visit = shelf.resume(start)
   @refusal = none
+  if router.query("walk") is some(letters) {
+    if start.watching(letters) is some(watched) {
+      @visit = watched
+      return
+    }
+
+    toasts.show("That walk doesn't fit this desert.", kind: :warning)
+    router.replace(start.place.link())
+  }
+
+  @visit = shelf.resume(start)
 }
 
 pub fn step(direction: Direction) {
-  if @is_traveling { return }
+  if @is_traveling or @is_watching { return }
   @refusal = @walk.now().refusal(direction)
   if @refusal is not none { return sounds.play(:refusal) }
   @visit.step(direction)
+  finish_step()
+}
+
+fn retake_step() {
+  if @is_traveling or @walk.ahead.is_empty() { return }
+  @refusal = none
+  @visit.redo()
+  finish_step()
+}
+
+fn finish_step() {
+  record(@visit)
   shelf.keep(@visit)
   sounds.play(cue_for(@walk))
-  record(@visit)
 }
 
 fn record(latest: Visit) {
-  if latest.walk.now().outcome() == :arrived { @saved.change(it => it.record(latest)) }
+  claim if latest.is_watched { Storage.set never called }
+
+  if latest.is_won() { @saved.change(it => it.record(latest)) }
 }
 
 pub fn undo() { rewind(max(@walk.steps.size - 1, 0)) }
-pub fn redo() { step(@walk.ahead.first() else return) }
 pub fn restart() { rewind(0) }
+
+pub fn redo() {
+  @is_playing = false
+  retake_step()
+}
 
 pub fn rewind(step_count: Int) {
   if @is_traveling { return }
+  @is_playing = false
   @refusal = none
 
   // With nothing to take back, a walk that another tab has kept since mustn't be written over.
   if step_count == @walk.steps.size { return }
   @visit.rewind(step_count)
   shelf.keep(@visit)
+}
+
+pub fn play_or_pause() { @is_playing = not @is_playing }
+
+task play {
+  run while @is_playing and @is_watching
+
+  while not @walk.ahead.is_empty() {
+    await sleep(500ms)
+    retake_step()
+  }
+
+  @is_playing = false
 }

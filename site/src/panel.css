@@ -18,7 +18,7 @@ p, h2 { margin: 0; line-height: 1.3 }
 p { color: #e3c9b4 }
 h2 { display: flex; align-items: center; gap: 0.7rem; font-size: 1.5rem }
 .note { font: 1.2rem/1.2 var(--font-heading); color: var(--cream) }
-.hint, .tally { color: var(--gold) }
+.hint, .tally, .position { color: var(--gold) }
 
 /* The two lines of buttons are level with the pad's. */
 .buttons { display: grid; grid-auto-rows: 2.3rem; gap: 3px; min-width: 18rem }

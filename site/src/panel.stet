@@ -12,6 +12,7 @@ pub view Panel() {
   <footer class="panel">
     <div class="words" role="status">
       match game.outcome {
+        _ if game.is_watching => <Watching/>
         :walking => {
           <p class="note">{game.level.note}</p>
           <Report/>
@@ -26,10 +27,16 @@ pub view Panel() {
     <div class="buttons">
       <History/>
       <div class="line">
-        if game.outcome == :arrived { <Onward/> } else { <HintButton/> }
+        if game.is_watching {
+          <Playback/>
+        } else if game.outcome == :arrived {
+          <Onward/>
+        } else {
+          <HintButton/>
+        }
       </div>
     </div>
-    if game.outcome == :walking { <Pad/> }
+    if game.outcome == :walking and not game.is_watching { <Pad/> }
   </footer>
 }
 
@@ -76,6 +83,23 @@ view Arrived() {
   if game.is_last_stop {
     <p class="tally">"You have {words.tally(game.logbook)}, and the wilds go on for ever."</p>
   }
+}
+
+view Watching() {
+  <h2>"Watching a walk"</h2>
+  <p class="position">"Step {game.walk.steps.size} of {game.walk.steps.size + game.walk.ahead.size}"</p>
+  <p>"Your own walk and stars stay as they are."</p>
+}
+
+view Playback() {
+  <button class="primary" autofocus disabled={game.walk.ahead.is_empty()} on.click={game.play_or_pause()}>
+    if game.is_playing {
+      <Icon name={icons.pause}/>"Pause"
+    } else {
+      <Icon name={icons.play}/>"Play"
+    }
+  </button>
+  <a class="button" href={game.place.link()}><Icon name={icons.footprints}/>"Back to my walk"</a>
 }
 
 view HintButton() {

@@ -16,13 +16,13 @@ pub live next_step: Direction? = match @advice {
 pub action look() {
   skip if running
 
-  if game.outcome == :arrived { return }
+  if game.outcome == :arrived or game.is_watching { return }
   walk = game.walk
   @advice = await errands.run(() => advise(walk))
 }
 
 task forget {
-  restart on game.walk
+  restart on game.walk, game.is_watching
 
   look.stop()
   @advice = none

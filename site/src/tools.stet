@@ -1,19 +1,16 @@
 // The buttons in the corner of the sky.
-import browser
 import icons { Icon }
 import router
-import widgets/toasts
+import ./game
+import ./rules/place { Place }
+import ./sharing
 import ./sheets
 import ./sounds
 
-action share() {
-  skip if running
-
-  if await Clipboard.write("{window.origin}{router.url}") {
-    toasts.show("A link to this desert has been copied.", kind: :success)
-  } else {
-    toasts.show("The link couldn't be copied, but it's in the address bar.", kind: :warning)
-  }
+// The address may name a desert that's still being searched for.
+fn share() {
+  place = Place.named(router.query("desert") else "") else game.place
+  sharing.copy_link(place.link(), "this desert")
 }
 
 pub view Tools() {

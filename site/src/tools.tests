@@ -22,6 +22,16 @@ test "the link that's copied names the open desert" {
   expect tab.is_visible("A link to this desert has been copied.")
 }
 
+test "on the way to another desert, the link that's copied names that one" {
+  set_time_limit(120s)
+  tab = open_game()
+  tab.click("Map")
+  tab.click(css("strong", text: "Today's desert"))
+  expect tab.is_visible("Crossing the dunes…")
+  tab.click("Copy a link")
+  expect tab.copied() is some(link) and link.ends_with("/?desert=2027-03-01")
+}
+
 test "turning the sound off is remembered" {
   tab = open_game()
   expect tab.attribute("Sound", "aria-pressed") == "true"

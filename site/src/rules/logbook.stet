@@ -51,10 +51,11 @@ pub fn Logbook.best_route(self, visit: Visit) -> List<Direction>? {
   route
 }
 
-// Does nothing unless the walk has reached the oasis.
+// Does nothing unless the player's own walk has reached the oasis.
 pub fn Logbook.record(edit self, visit: Visit) {
   spec taken = visit.walk.steps.size
-  claim if visit.walk.now().outcome() == :arrived {
+  spec counts = visit.walk.now().outcome() == :arrived and not visit.is_watched
+  claim if counts {
     @best(visit.place) == min(taken, old @best(visit.place) else taken)
   } else {
     identical(self, old self)
@@ -66,7 +67,7 @@ pub fn Logbook.record(edit self, visit: Visit) {
     none => true
   }
 
-  claim if visit.walk.now().outcome() == :arrived and is_new_best {
+  claim if counts and is_new_best {
     @best_route(visit) == visit.walk.steps
   } else {
     identical(self, old self)
@@ -81,7 +82,7 @@ pub fn Logbook.record(edit self, visit: Visit) {
     name == visit.place.name() or @routes.get(name) == (old @routes).get(name)
   }
 
-  if visit.walk.now().outcome() != :arrived { return }
+  if not visit.is_won() { return }
   step_count = visit.walk.steps.size
   if @best(visit.place) is some(best) {
     if best < step_count or best == step_count and @best_route(visit) is not none { return }

@@ -1,0 +1,91 @@
+import test_tabs { BrowserTab, css, wait }
+import ./player { color_at, open_game, spot, standing, text_of, walk }
+
+with test_tabs
+
+const misfit = "That walk doesn't fit this desert."
+
+fn all_that_is_stored(tab: BrowserTab) -> List<(Text, Text?)> {
+  tab.stored_keys(:local).map(key => (copy key, tab.stored(:local, key)))
+}
+
+test "a link's walk is watched from its start, and changes nothing of the watcher's" {
+  tab = open_game("/?desert=2")
+  walk(tab, "N")
+  stored = all_that_is_stored(tab)
+  tab.visit("/?desert=2&walk=NNEEEE")
+  tab.press("h")
+  walk(tab, "NES")
+  expect tab.is_visible("Watching a walk") and tab.is_visible("Step 0 of 6")
+  expect standing(tab) == "column 1, row 4 with 12"
+  expect not tab.is_visible("Hint") and not tab.is_visible("Step north")
+  tab.click("Play")
+  wait(2800ms)
+  expect tab.is_visible("Step 5 of 6")
+  wait(1s)
+  expect tab.is_visible("Step 6 of 6") and standing(tab) == "column 5, row 2 with 6"
+  expect tab.is_disabled("Play") and not tab.is_visible("Next desert")
+  tab.click("Map")
+  expect text_of(tab, ".total") == "0 of 60 stars" and text_of(tab, ".progress") == "1 step in"
+  tab.press("escape")
+  tab.click("Copy a link")
+  expect tab.copied() is some(link) and link.ends_with("/?desert=2")
+  tab.click("Back to my walk")
+  expect tab.address() == "/?desert=2" and all_that_is_stored(tab) == stored
+  expect standing(tab) == "column 1, row 3 with 11" and tab.is_disabled("Redo")
+}
+
+test "Pause, Undo, Redo and Restart each stop a walk that's playing" {
+  (button, step) = each(("Pause", 2), ("Undo", 1), ("Redo", 3), ("Restart", 0))
+  tab = open_game("/?desert=2&walk=NNEEEE")
+  tab.click("Play")
+  wait(1200ms)
+  tab.click(button)
+  wait(1s)
+  expect tab.is_visible("Step {step} of 6") and tab.is_enabled("Play")
+  expect tab.stored_keys(:local).is_empty()
+}
+
+test "a walk that was playing doesn't go on with the watcher's own steps, or when it's gone Back to" {
+  tab = open_game("/?desert=2")
+  walk(tab, "EE")
+  tab.click("Restart")
+  tab.visit("/?desert=2&walk=NNEEEE")
+  tab.click("Play")
+  wait(700ms)
+  tab.click("Back to my walk")
+  wait(1s)
+  expect standing(tab) == "column 1, row 4 with 12" and tab.is_enabled("Redo")
+  tab.back()
+  wait(1s)
+  expect tab.is_visible("Step 0 of 6")
+}
+
+test "a watcher gets no hint or forecast in the desert, and can't walk by clicking" {
+  tab = open_game("/?desert=1&walk=EEEE")
+  tab.press("h")
+  (across, down) = spot(tab, 6.0, 2.0)
+  tab.point_at(css("#desert"), across, down)
+  wait(500ms)
+  expect color_at(tab, 1.15, 2.15).r < 255 and color_at(tab, 3.42, 2.0).b < 240
+  tab.pointer_down()
+  tab.pointer_up()
+  expect tab.is_visible("Step 0 of 4")
+}
+
+test "a walk that doesn't fit says so, and the desert can be played" {
+  letters = each("NNEEE", "NNEEEEE", "WNNEEEE", "nneeee", "")
+  tab = open_game("/?desert=2&walk={letters}")
+  expect tab.is_visible(misfit) and tab.address() == "/?desert=2"
+  walk(tab, "N")
+  expect standing(tab) == "column 1, row 3 with 11"
+}
+
+test "a walk can be watched in a desert that has to be searched for" {
+  drawing = "/?desert=drawn-00000000000000t00o00r000000000000000000000"
+  tab = open_game("{drawing}&walk=EEEE")
+  expect tab.is_visible("Step 0 of 4") and not tab.is_visible(misfit)
+  tab.visit("{drawing}&walk=EEE")
+  wait(300ms)
+  expect tab.count(css(".toast"), showing: misfit) == 1 and tab.is_visible("Hint")
+}
