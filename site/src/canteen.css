@@ -2,7 +2,7 @@
 .canteen.low { --water: #ffb08a }
 p { margin: 0; white-space: nowrap; line-height: 1 }
 strong { font: 700 2.1rem/1 var(--font-heading); color: var(--water) }
-.drops { display: flex; flex-wrap: wrap; gap: 6px; max-width: 45vw }
+.drops { display: flex; flex-wrap: wrap; gap: 6px; max-width: 45vw; padding-inline: 3px }
 
 .drop {
   width: 13px;

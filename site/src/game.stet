@@ -22,6 +22,7 @@ pub live place = @visit.place
 pub live level = @visit.level
 pub live walk = @visit.walk
 pub live is_watching = @visit.is_watched
+pub live best_route = @logbook.best_route(@visit)
 
 // Whether a watched walk is going on by itself.
 pub var is_playing = false

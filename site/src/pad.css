@@ -1,6 +1,7 @@
 .pad {
   display: grid;
-  grid-template: ". north ." 2.3rem "west south east" 2.3rem / 2.75rem 2.75rem 2.75rem;
+  grid-area: 1 / 2 / span 2;
+  grid-template: ". north ." 1fr "west south east" 1fr / 2.75rem 2.75rem 2.75rem;
   gap: 3px;
 }
 
@@ -10,7 +11,3 @@ button :global(svg) { rotate: var(--turn) }
 .east { grid-area: east; --turn: 90deg }
 .south { grid-area: south; --turn: 180deg }
 .west { grid-area: west; --turn: 270deg }
-
-@media (width < 54rem), (height < 32rem) {
-  .pad { grid-template-rows: 2.65rem 2.65rem }
-}

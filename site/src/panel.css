@@ -20,17 +20,20 @@ h2 { display: flex; align-items: center; gap: 0.7rem; font-size: 1.5rem }
 .note { font: 1.2rem/1.2 var(--font-heading); color: var(--cream) }
 .hint, .tally, .position { color: var(--gold) }
 
-/* The two lines of buttons are level with the pad's. */
-.buttons { display: grid; grid-auto-rows: 2.3rem; gap: 3px; min-width: 18rem }
+/* The second column is the pad's. It stays when the pad goes, so that Undo and Redo hold still. */
+.buttons { display: grid; grid-template-columns: 18rem calc(8.25rem + 6px); grid-auto-rows: 2.3rem; gap: 3px 0.6rem }
 .line { display: flex; gap: 3px }
+.short { grid-column: 1 }
+.long { grid-column: span 2 }
 .line > * { flex: auto; min-height: 0; height: auto; border-radius: 9px; white-space: nowrap }
 
 @media (width < 54rem), (height < 32rem) {
   .panel { flex-wrap: wrap; justify-content: space-between; gap: 0.4rem; margin-bottom: 0.5rem; padding: 0.6rem 0.8rem }
   .words { flex-basis: 100%; min-height: 5.75rem }
   .note { font-size: 1.05rem }
-  .buttons { flex: 1; grid-auto-rows: 2.65rem; min-width: 0 }
+  .buttons { flex: 1; grid-template-columns: 1fr calc(8.25rem + 6px); grid-auto-rows: 2.65rem; gap: 3px }
   .line > * { flex-direction: column; gap: 0.15rem; padding: 0 0.2rem; font-size: 0.8rem; line-height: 1 }
+  .line :global(svg) { order: -1 }
 }
 
 @media (height < 32rem) and (width >= 40rem) {

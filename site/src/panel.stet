@@ -5,6 +5,7 @@ import ./pad { Pad }
 import ./rules/logbook { stars_for }
 import ./rules/words
 import ./scout
+import ./sharing
 import ./sheets
 import ./stars { Stars }
 
@@ -26,17 +27,17 @@ pub view Panel() {
     </div>
     <div class="buttons">
       <History/>
-      <div class="line">
-        if game.is_watching {
-          <Playback/>
-        } else if game.outcome == :arrived {
-          <Onward/>
-        } else {
-          <HintButton/>
-        }
-      </div>
+      if game.is_watching {
+        <div class="line"><PlayButton/></div>
+        <div class="line long"><WatchBest/><StopWatching/></div>
+      } else if game.outcome == :arrived {
+        <div class="line"><Onward/></div>
+        <div class="line long"><WatchBest/><CopyWalk/></div>
+      } else {
+        <div class="line short"><WatchBest/><HintButton/></div>
+        if game.outcome == :walking { <Pad/> }
+      }
     </div>
-    if game.outcome == :walking and not game.is_watching { <Pad/> }
   </footer>
 }
 
@@ -87,19 +88,44 @@ view Arrived() {
 
 view Watching() {
   <h2>"Watching a walk"</h2>
-  <p class="position">"Step {game.walk.steps.size} of {game.walk.steps.size + game.walk.ahead.size}"</p>
+  <p class="position">
+    "Step {game.walk.steps.size} of {game.walk.steps.size + game.walk.ahead.size}"
+  </p>
   <p>"Your own walk and stars stay as they are."</p>
 }
 
-view Playback() {
-  <button class="primary" autofocus disabled={game.walk.ahead.is_empty()} on.click={game.play_or_pause()}>
+view PlayButton() {
+  <button
+    class="primary"
+    autofocus
+    disabled={game.walk.ahead.is_empty()}
+    on.click={game.play_or_pause()}
+  >
     if game.is_playing {
       <Icon name={icons.pause}/>"Pause"
     } else {
       <Icon name={icons.play}/>"Play"
     }
   </button>
+}
+
+view StopWatching() {
   <a class="button" href={game.place.link()}><Icon name={icons.footprints}/>"Back to my walk"</a>
+}
+
+view WatchBest() {
+  route = game.best_route else return
+
+  if game.is_watching and route == game.walk.steps + game.walk.ahead { return }
+  <a class="button" href={game.place.link_to_walk(route)}>
+    <Icon name={icons.eye}/>"Watch my best"
+  </a>
+}
+
+view CopyWalk() {
+  <button on.click={sharing.copy_link(game.place.link_to_walk(game.walk.steps), "this walk")}>
+    <Icon name={icons.share_2}/>"Copy this walk"
+  </button>
 }
 
 view HintButton() {

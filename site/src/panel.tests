@@ -1,4 +1,4 @@
-import test_tabs { wait }
+import test_tabs { css, wait }
 import ./player { open_game, standing, text_of, walk }
 
 with test_tabs
@@ -29,4 +29,19 @@ test "the steps that a hint takes back lie ahead too" {
   tab.click("Go back")
   for _ in 0..5 { tab.press("y") }
   expect standing(tab) == "column 1, row 2 with 0" and tab.is_disabled("Redo")
+}
+
+test "on a phone every button fits, and neither Redo nor the desert moves, whatever is going on" {
+  set_time_limit(120s)
+  (width, height) = each((360, 640), (780, 360))
+  tab = open_game()
+  tab.resize(width, height)
+  wait(200ms)
+  places = (tab.bounding_box("Redo"), tab.bounding_box(css("#desert")))
+  walk(tab, "EEEE")
+  for button in ["Undo", "Watch my best", "Play", "Back to my walk", "Redo"] {
+    expect (tab.bounding_box("Redo"), tab.bounding_box(css("#desert"))) == places
+    expect not tab.overflows_horizontally(css("html, .panel, .line, .line > *, .gauges"))
+    tab.click(button)
+  }
 }

@@ -89,3 +89,63 @@ test "a walk can be watched in a desert that has to be searched for" {
   wait(300ms)
   expect tab.count(css(".toast"), showing: misfit) == 1 and tab.is_visible("Hint")
 }
+
+test "the latest walk is the one that's copied and kept, and the first of the best is watched" {
+  set_time_limit(120s)
+  tab = open_game("/?desert=2")
+  expect not tab.is_visible("Watch my best") and not tab.is_visible("Copy this walk")
+  for letters in ["SNNNEEEE", "NNEEEE", "ENNEEE"] {
+    tab.press("r")
+    walk(tab, letters)
+  }
+
+  tab.click("Copy this walk")
+  expect tab.copied() is some(link)
+    and link.starts_with("http")
+    and link.ends_with("/?desert=2&walk=ENNEEE")
+  tab.reload()
+  expect standing(tab) == "column 1, row 4 with 12"
+  tab.click("Map")
+  expect tab.count(css(".progress")) == 0
+  tab.press("escape")
+  tab.click("Redo")
+  expect standing(tab) == "column 2, row 4 with 11"
+  tab.click("Watch my best")
+  expect tab.is_visible("Step 0 of 6") and tab.address() == "/?desert=2&walk=NNEEEE"
+  tab.click("Redo")
+  expect standing(tab) == "column 1, row 3 with 11" and not tab.is_visible("Watch my best")
+  tab.click("Back to my walk")
+  expect standing(tab) == "column 2, row 4 with 11"
+}
+
+test "a best from before steps were kept can be watched once it's been equaled" {
+  set_time_limit(120s)
+  tab = open_game("/?desert=2")
+  tab.store(:local, "corner-the-mirage.logbook", `{"fewest_steps":{"2":6}}`)
+  tab.reload()
+  for letters in ["", "SNNNEEEE"] {
+    walk(tab, letters)
+    expect not tab.is_visible("Watch my best")
+    tab.click("Map")
+    expect tab.count(css(".stop[aria-current] .lit")) == 3
+    tab.press("escape")
+  }
+
+  tab.click("Restart")
+  walk(tab, "NENEEE")
+  tab.click("Watch my best")
+  expect tab.is_visible("Step 0 of 6") and tab.address() == "/?desert=2&walk=NENEEE"
+  tab.click("Back to my walk")
+  expect standing(tab) == "column 1, row 4 with 12" and tab.is_enabled("Redo")
+}
+
+test "a hint doesn't stay on show in a watched walk that has the very same steps" {
+  tab = open_game()
+  walk(tab, "EEEE")
+  for key in ["r", "h"] { tab.press(key) }
+  wait(500ms)
+  expect color_at(tab, 1.15, 2.15).r == 255
+  tab.click("Watch my best")
+  wait(500ms)
+  expect color_at(tab, 1.15, 2.15).r < 255
+}

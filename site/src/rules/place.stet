@@ -1,5 +1,7 @@
 // Which desert is being played, and the name that it has in a link.
 import time { Date }
+import ./chart
+import ./grid { Direction }
 import ./journey { Level, levels }
 import ./sketch { Sketch }
 import ./wilds
@@ -32,6 +34,10 @@ pub fn Place.named(name: Str) -> Place? {
 pub proof fn is_found_by_its_name(place: Place) { claim Place.named(place.name()) == place }
 
 pub fn Place.link(self) -> Href { "?desert={@name()}" }
+
+pub fn Place.link_to_walk(self, route: [Direction]) -> Href {
+  "?desert={@name()}&walk={chart.write_route(route)}"
+}
 
 // Off the journey this takes a search, which may last a few seconds. A drawing gives none if it's
 // faulty, or if no route through it is found.
