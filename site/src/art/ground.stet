@@ -1,6 +1,7 @@
 // The pan of cracked clay that the traveler can walk on. Each plate of clay is one cell.
 import browser
 import ../rules/grid { Area, Cell }
+import ../rules/scene { Scene }
 import ./brush { Pen, Point, at, begin_line, line, noise, oval }
 import ./camera { cell_depth, spot_of }
 import ./light { Light }
@@ -11,6 +12,27 @@ pub fn draw_ground(pen: Pen, ground: Area, light: Light) {
   pen.stroke()
   at(pen, Point { y: 0.06 }, () => fill_plates(pen, ground, light.shade))
   for cell in ground.cells() { draw_plate(pen, cell, light) }
+}
+
+// Marks the cells faintly out to whatever has drifted off the ground, so that they can be counted.
+pub fn mark_dunes(pen: Pen, scene: Scene, light: Light) {
+  var marked = scene.ground
+  for thing in scene.things { marked = marked.joined(thing.area) }
+  if marked == scene.ground { return }
+
+  // The lines are one path, so that they're no darker where they cross.
+  begin_line(pen, "{light.shade}70", 0.03)
+  for x in marked.left..=marked.right + 1 {
+    pen.move_to(F64(x), F64(marked.top) * cell_depth)
+    pen.line_to(F64(x), F64(marked.bottom + 1) * cell_depth)
+  }
+
+  for y in marked.top..=marked.bottom + 1 {
+    pen.move_to(F64(marked.left), F64(y) * cell_depth)
+    pen.line_to(F64(marked.right + 1), F64(y) * cell_depth)
+  }
+
+  pen.stroke()
 }
 
 fn draw_plate(pen: Pen, cell: Cell, light: Light) {

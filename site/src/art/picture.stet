@@ -8,7 +8,7 @@ import ./brush { Pen, Point, at, begin_frame, glow, slab }
 import ./camera { Camera, size_of }
 import ./effects
 import ./figures { draw_figure }
-import ./ground { draw_ground, fill_plates }
+import ./ground { draw_ground, fill_plates, mark_dunes }
 import ./light { Light }
 import ./mirage { Sprites, draw_haze, draw_mirage }
 import ./motion { Motion, Pose, eased }
@@ -18,6 +18,7 @@ import ./traveler { draw_traveler }
 pub fn draw(pen: Pen, edit sprites: Sprites, walk: Walk, motion: Motion, light: Light) {
   scene = walk.now()
   look_through(pen, motion.camera, begin_frame(pen))
+  mark_dunes(pen, scene, light)
   draw_ground(pen, scene.ground, light)
   glow(pen, light.far_sand, motion.traveler.x, motion.traveler.y, 1.6)
   if scene.outcome() == :arrived {

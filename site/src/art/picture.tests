@@ -86,3 +86,18 @@ test "so is one that drifts west and north, and again as it's drawn back" {
   walk(tab, "SE")
   expect pools_in_the_dunes(tab, in_view) == [(-1, -1)]
 }
+
+test "the cells are marked faintly out to a mirage in the dunes, and no further" {
+  tab = open_drawing(["0000000", "0000000", "0t00000", "0000000", "0r0o000", "000r000"])
+  walk(tab, "EEEEESSS")
+  wait(1s)
+  in_view = Area { ..drawing, right: 8, bottom: 7 }
+  for (x, y) in [(7.5, 1.0), (8.5, 1.0), (8.0, 1.5), (1.0, 6.5), (1.5, 7.0)] {
+    expect 30 < color_at(tab, x, y, in_view: in_view).a < 128
+  }
+
+  expect color_at(tab, 8.0, 1.0, in_view: in_view).a == 0
+  walk(tab, "W")
+  expect color_at(tab, 7.5, 1.0, in_view: in_view).a > 30
+  expect color_at(tab, 8.5, 1.0, in_view: in_view).a == 0
+}
