@@ -15,6 +15,16 @@ test "the rules open over a walk, and the keys work again once they're closed" {
   expect text_of(tab, ".canteen") == "7 sips left"
 }
 
+test "the rules explain redoing, watching and sending, and list the key for Redo" {
+  tab = open_game()
+  tab.press("?")
+  for words in ["Redo retakes", "resumes where you left it", "Copy this walk", "Watch my best"] {
+    expect tab.has_text(css("dialog"), words)
+  }
+
+  expect tab.has_text(css(".keys"), "Redo")
+}
+
 test "the link that's copied names the open desert" {
   tab = open_game("/?desert=12")
   tab.click("Copy a link")
