@@ -94,13 +94,15 @@ fn retake_step() {
 
 fn finish_step() {
   record(@visit)
-  shelf.keep(@visit)
+  keep(@visit)
   sounds.play(cue_for(@walk))
 }
 
-fn record(latest: Visit) {
-  claim if latest.is_watched { Storage.set never called }
+fn keep(latest: Visit) {
+  if not latest.is_watched { shelf.keep(latest) }
+}
 
+fn record(latest: Visit) {
   if latest.is_won() { @saved.change(it => it.record(latest)) }
 }
 
@@ -120,7 +122,7 @@ pub fn rewind(step_count: Int) {
   // With nothing to take back, a walk that another tab has kept since mustn't be written over.
   if step_count == @walk.steps.size { return }
   @visit.rewind(step_count)
-  shelf.keep(@visit)
+  keep(@visit)
 }
 
 pub fn play_or_pause() { @is_playing = not @is_playing }

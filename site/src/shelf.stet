@@ -19,9 +19,8 @@ var unsaved = Map<Place, KeptWalk>()
 fn key_for(place: Place) -> Text { prefix + place.name() }
 
 pub fn keep(visit: Visit) {
-  claim if visit.is_watched { Storage.set never called }
+  proved require not visit.is_watched
 
-  if visit.is_watched { return }
   kept = KeptWalk.of(visit.walk, stamp())
   if Storage.set(:local, key_for(visit.place), json.encode(kept)) {
     _ = @unsaved.swap_remove(visit.place)

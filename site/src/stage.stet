@@ -88,7 +88,10 @@ fn animate(canvas: HTMLCanvasElement) {
     catch_up((now - last_frame) / 1000.0)
     last_frame = now
     picture.draw(pen, edit sprites, game.walk, @motion, light_at(game.level.hour))
-    if @aim is some(direction) and not game.is_watching { guides.draw_forecast(pen, game.walk.now(), direction) }
+    if @aim is some(direction) and not game.is_watching {
+      guides.draw_forecast(pen, game.walk.now(), direction)
+    }
+
     if scout.next_step is some(direction) { guides.draw_hint(pen, game.walk.now(), direction) }
   }
 }

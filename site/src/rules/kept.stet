@@ -3,7 +3,7 @@ import json { Json }
 import ./desert { Desert }
 import ./grid { Direction }
 import ./scene { arrives, stepped_through }
-import ./walk { Walk }
+import ./walk { Walk, a_walk_is_a_route }
 
 pub data KeptWalk { steps: List<Direction>, ahead: List<Direction>, changed_at: Moment }
 KeptWalk is Json { is_saved = true }
@@ -31,7 +31,15 @@ pub fn KeptWalk.resumed(self, desert: Desert) -> Walk? {
   }
 
   var walk = try Walk.facing(desert, @steps + @ahead)
-  for direction in @steps { walk.step(direction) }
+  for i, direction in @steps {
+    invariant walk.desert == desert
+      and walk.steps == @steps[..i]
+      and walk.ahead == @steps[i..] + @ahead
+
+    walk.step(direction)
+  }
+
+  proof a_walk_is_a_route(walk, 0, [])
   if walk.now().outcome() == :arrived { walk.rewind(0) }
   walk
 }

@@ -7,6 +7,7 @@ import ./journey { levels }
 import ./place { Place, Stop }
 import ./scene { arrives }
 import ./visit { Visit }
+import ./walk { a_walk_is_a_route }
 
 pub const most_stars = 3
 
@@ -19,7 +20,7 @@ pub fn stars_for(step_count: Int, desert: Desert) -> Int {
   if step_count <= desert.route.size + 2 { 2 } else { 1 }
 }
 
-// The keys are the places' names. A route is kept as letters, so that one that's damaged can't make
+// The keys are the places' names. A route is kept as letters, so that a wrong letter doesn't make
 // the whole logbook unreadable. A best that was saved before routes were kept has none.
 pub type Logbook { fewest_steps: Map<Text, Int> = Map(), routes: Map<Text, Text> = Map() }
   // Nothing that's done to a logbook loses a best walk, or makes it worse.
@@ -88,6 +89,7 @@ pub fn Logbook.record(edit self, visit: Visit) {
     if best < step_count or best == step_count and @best_route(visit) is not none { return }
   }
 
+  proof a_walk_is_a_route(visit.walk, 0, [])
   @fewest_steps[visit.place.name()] = step_count
   @routes[visit.place.name()] = chart.write_route(visit.walk.steps)
 }

@@ -1,12 +1,15 @@
 // What a player can count on, played out one step at a time as the page does it. The page never
 // calls any of this. It's here so that its claims are proved.
+import json
+import ./chart
 import ./desert { Desert }
 import ./grid { Direction }
 import ./hint { advise }
+import ./kept { KeptWalk }
 import ./logbook { stars_for }
 import ./scene { arrives, stepped_through }
 import ./visit { Visit }
-import ./walk { Walk }
+import ./walk { Walk, a_walk_is_a_route }
 
 // A player who takes a desert's known route has no step refused, and ends at the oasis.
 pub fn walk_the_known_route(desert: Desert) -> Walk {
@@ -26,6 +29,34 @@ pub fn take_a_hint(edit walk: Walk) {
   follow(edit walk, hint.rest.route)
 }
 
+// A walk that's left comes back from its saved text with the very same scenes and steps ahead. One
+// that had arrived comes back at its start, with all of its steps ahead.
+pub fn leave_and_come_back(walk: Walk, now: Moment) -> Walk? {
+  claim result is some(back)
+    and back.desert == walk.desert
+    and if walk.now().outcome() == :arrived {
+      back.steps.is_empty() and back.ahead == walk.steps
+    } else {
+      back.steps == walk.steps and back.ahead == walk.ahead and back.now() == walk.now()
+    }
+
+  proof a_walk_is_a_route(walk, 0, walk.ahead)
+  proof a_walk_is_a_route(walk, 0, [])
+  kept = try json.try_decode<KeptWalk>(json.encode(KeptWalk.of(walk, now)))
+  back = try kept.resumed(walk.desert)
+  proof a_walk_is_a_route(back, 0, [])
+  back
+}
+
+// The letters of any walk that has arrived can be watched, and they show that very walk.
+pub fn send_a_walk(visit: Visit) -> Visit? {
+  require visit.walk.now().outcome() == :arrived
+  claim result is some(watched) and watched.walk.ahead == visit.walk.steps
+
+  proof a_walk_is_a_route(visit.walk, 0, [])
+  visit.afresh().watching(chart.write_route(visit.walk.steps))
+}
+
 // Off the journey, nobody can cross the same desert in fewer steps than a walk with three stars.
 pub proof fn three_stars_are_never_beaten(visit: Visit, rival: Walk) {
   require visit.place is not :journey(_)
@@ -33,15 +64,7 @@ pub proof fn three_stars_are_never_beaten(visit: Visit, rival: Walk) {
   require rival.desert == visit.walk.desert, rival.now().outcome() == :arrived
   claim rival.steps.size >= visit.walk.steps.size
 
-  a_walk_is_a_route(rival, 0)
-}
-
-proof fn a_walk_is_a_route(walk: Walk, from: Int) {
-  require 0 <= from <= walk.steps.size
-  decreases walk.steps.size - from
-  claim stepped_through(walk.scenes[from], walk.steps[from..]) == walk.now()
-
-  if from < walk.steps.size { a_walk_is_a_route(walk, from + 1) }
+  a_walk_is_a_route(rival, 0, [])
 }
 
 fn follow(edit walk: Walk, route: [Direction]) {

@@ -67,9 +67,20 @@ pub fn Walk.rewind(edit self, step_count: Int) {
   // No step is thrown away.
   claim @steps + @ahead == old @steps + old @ahead
 
+  proof a_walk_is_a_route(self, step_count, @ahead)
   @ahead = @steps[step_count..] + @ahead
   @steps.truncate(step_count)
   @scenes.truncate(step_count + 1)
+}
+
+// Taking a walk's steps again, from any of its scenes, leads to where it is now and on from there.
+pub proof fn a_walk_is_a_route(walk: Walk, from: Int, onward: [Direction]) {
+  require 0 <= from <= walk.steps.size
+  decreases walk.steps.size - from
+  claim stepped_through(walk.scenes[from], walk.steps[from..] + onward)
+    == stepped_through(walk.now(), onward)
+
+  if from < walk.steps.size { a_walk_is_a_route(walk, from + 1, onward) }
 }
 
 pub type Effect = blocked | turned_solid
