@@ -72,5 +72,9 @@ fn follow(edit walk: Walk, route: [Direction]) {
   claim stepped_through(old walk.now(), route) == walk.now()
   claim walk.steps == old walk.steps + route and walk.desert == old walk.desert
 
-  for direction in route { walk.step(direction) }
+  for i, direction in route {
+    invariant walk.steps == old walk.steps + route[..i] and walk.desert == old walk.desert
+    invariant stepped_through(walk.now(), route[i..]) == stepped_through(old walk.now(), route)
+    walk.step(direction)
+  }
 }
