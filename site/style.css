@@ -52,7 +52,7 @@ h2, h3 { font-family: var(--font-heading); letter-spacing: 0 }
 button { touch-action: manipulation }
 
 /* A notice mustn't cover the panel's buttons. */
-.toasts { --toasts-inset: auto 1rem 7.5rem auto }
+.toasts { --toasts-inset: auto 1rem 7.5rem auto; overflow-wrap: anywhere }
 
 @media (width < 40rem) {
   .sky { grid-template: "titles tools" "gauges gauges" / 1fr auto; column-gap: 0.4rem; padding: 0.75rem 0.8rem 0 }
