@@ -75,6 +75,7 @@ fn follow(edit walk: Walk, route: [Direction]) {
   for i, direction in route {
     invariant walk.steps == old walk.steps + route[..i] and walk.desert == old walk.desert
     invariant stepped_through(walk.now(), route[i..]) == stepped_through(old walk.now(), route)
+
     walk.step(direction)
   }
 }
