@@ -76,6 +76,8 @@ pub fn Place.caption(self) -> Text {
     :journey(stop) => "{stop} of {levels.size}"
     :wild(seed) => "Uncharted no. {seed}"
     :daily(date) => "Desert of {date}"
+    :drawn(code) if Sketch.read(code)?.canteen is some(sips) =>
+      "Drawn by a player, {sips.with_noun("sip", "sips")}"
     :drawn(_) => "Drawn by a player"
   }
 }

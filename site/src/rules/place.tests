@@ -20,3 +20,9 @@ test "each day has a seed of its own" {
   days = ["2027-01-09", "2027-01-10", "2027-09-01", "2028-01-09"].filter_map(day => Date.parse(day))
   expect Set.of(days.map(seed_of)).size == 4
 }
+
+test "a drawing's caption gives its number, if it has one" {
+  (ending, wanted) = each(("", ""), ("-1", ", 1 sip"), ("-12", ", 12 sips"))
+  place = Place.drawn(Sketch.starter().code() + ending)
+  expect place.caption() == "Drawn by a player" + wanted
+}

@@ -1,4 +1,5 @@
-// A desert that a player has drawn. Its code has a letter for each cell, and goes in a link.
+// A desert that a player has drawn. Its code goes in a link. That has a letter for each cell, and
+// then a hyphen and a number if the author has filled the canteen.
 import ./chart
 import ./desert { Desert }
 import ./grid { Area, Cell }
@@ -24,32 +25,47 @@ pub const most_things = 12
 pub const most_water = 30
 const patience = 30_000
 
-pub type Sketch { pieces: List<Piece>, pub readonly scene: Scene }
+pub type Sips = Int where 1 <= it <= most_water
+
+// The canteen is Automatic if it's none. The scene has all the water that a route may use.
+pub type Sketch { pieces: List<Piece>, pub readonly canteen: Sips?, pub readonly scene: Scene }
 
 pub type Objection = garbled | occupied | within_reach | crowded
 
-fn Sketch.of(take pieces: List<Piece>) -> Sketch {
+fn Sketch.of(take pieces: List<Piece>, canteen: Sips?) -> Sketch {
   if pieces.size != ground.cells().size { fail Objection.garbled }
   for needed in [Piece.oasis, Piece.traveler] {
     if pieces.count(piece => piece == needed) != 1 { fail Objection.occupied }
   }
 
   rows = pieces.chunks(ground.width()).map(row => row.map(piece => "{piece.mark}").join(" "))
-  scene = chart.read_scene(rows.join("\n"), most_water) else fail Objection.within_reach
+  water = canteen else most_water
+  scene = chart.read_scene(rows.join("\n"), water) else fail Objection.within_reach
   if scene.things.size > most_things { fail Objection.crowded }
-  Sketch { pieces, scene }
+  Sketch { pieces, canteen, scene }
 }
 
 pub fn Sketch.read(code: Str) -> Sketch? {
+  (letters, ending) = code.cut('-')
+  canteen: Sips? = if ending is some(digits) { try read_sips(digits) } else { none }
   var pieces = List<Piece>()
-  for letter in code.chars {
+  for letter in letters.chars {
     pieces.push(try Piece.all.first_where(it => it.letter == letter))
   }
 
-  Sketch.of(pieces) catch _ { return none }
+  Sketch.of(pieces, canteen) catch _ { return none }
 }
 
-pub fn Sketch.code(self) -> Text { @pieces.map(piece => "{piece.letter}").join("") }
+// A number has only one spelling, or its desert would have several bests and kept walks.
+fn read_sips(digits: Str) -> Sips? {
+  sips = try Sips.of(try digits.to_int())
+  if digits == "{sips}" { sips } else { none }
+}
+
+pub fn Sketch.code(self) -> Text {
+  letters = @pieces.map(piece => "{piece.letter}").join("")
+  if @canteen is some(sips) { "{letters}-{sips}" } else { letters }
+}
 
 pub fn Sketch.starter() -> Sketch {
   code = ["0000000", "0000000", "t00o000", "000000r", "0000000", "0000000"].join("")
@@ -67,12 +83,14 @@ pub fn Sketch.after_placing(self, piece: Piece, cell: Cell) -> Sketch {
   var pieces =
     @pieces.map(old_piece => if is_unique and old_piece == piece { :bare } else { old_piece })
   pieces[position_of(cell)] = if @at(cell) == piece and not is_unique { :bare } else { piece }
-  Sketch.of(pieces)
+  Sketch.of(pieces, @canteen)
 }
 
 pub fn Sketch.desert(self) -> Desert? {
   // A drawing is only ever turned down because no route was found.
   claim (result is not none) == (shortest_route(@scene, patience) is :route(_))
 
-  provision(@scene, patience)
+  if @canteen is none { return provision(@scene, patience) }
+  :route(route) = shortest_route(@scene, patience) else return none
+  Desert(@scene, route) else panic("the search is faulty")
 }

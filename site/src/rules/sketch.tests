@@ -1,3 +1,5 @@
+import ./model { World }
+
 fn placed(piece: Piece, x: Int, y: Int) -> Sketch {
   Sketch.starter().after_placing(piece, Cell { x, y })
 }
@@ -25,6 +27,51 @@ test "a drawing can be played if a full canteen is enough, even with nothing to 
 // Its shortest route is 31 steps.
 expect Sketch.read("0r00p00000000o000000000000000000t00000000r") is some(sketch)
   and sketch.desert() is none
+
+// Going straight east takes four steps. Going by the well takes six, and needs only one sip.
+const past_a_well = "00000000000000t00o00r0000000w000000r000000"
+
+fn desert_of(code: Str) -> Desert? {
+  (Sketch.read(code) else panic("the code is faulty")).desert()
+}
+
+test "a number is the water at the start, and the route is the shortest on that water" {
+  sips = each(1..=30)
+  desert = desert_of("{past_a_well}-{sips}") else panic("the drawing was refused")
+  expect desert.start.water == sips and desert.route.size == if sips < 4 { 6 } else { 4 }
+}
+
+test "a number that's too small for any route makes no desert" {
+  expect desert_of("{Sketch.starter().code()}-4") is none
+  expect desert_of("{Sketch.starter().code()}-5")?.route.size == 5
+}
+
+type FewSips = Int where 1 <= it <= 7
+
+test "on a tight canteen, a drawing's route agrees with the plain model" (
+  placings: [(Piece, u8); 4],
+  sips: FewSips,
+) {
+  var sketch = Sketch.read("{past_a_well}-{sips}") else panic("the code is faulty")
+  for (piece, at) in placings {
+    sketch = sketch.after_placing(piece, ground.cells()[Int(at) % 42]) catch _ { continue }
+  }
+
+  world = World { ..World.of(sketch.scene), water: sips }
+  if sketch.desert() is some(desert) {
+    expect World.of(desert.start) == world and world.fewest_steps() == desert.route.size
+  } else {
+    expect shortest_route(sketch.scene, patience) == :gave_up or world.fewest_steps() is none
+  }
+}
+
+test "a code may end only in a hyphen and a plain number from 1 to 30" {
+  ending =
+    each("-", "-0", "-31", "-07", "-x", "-12-12", "--7", "-+7", "- 7", "-7 ", "-7.0", "-٧", "7")
+  expect Sketch.read(past_a_well + ending) is none
+}
+
+expect Sketch.read(each("-7", "7-{past_a_well}", "{past_a_well}-18446744073709551623")) is none
 
 test "wall pieces in a line make one wall" {
   sketch = placed(:wall_down, 5, 0).after_placing(:wall_down, Cell { x: 5, y: 1 })
