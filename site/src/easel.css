@@ -7,7 +7,14 @@
 .outcome > :is(a, button) { min-height: 2.75rem }
 .finding { flex: 1 1 16rem; min-height: 2lh; margin: 0; align-content: center }
 
+/* The name sits inside the field, which then fits beside the buttons on a phone. */
+.sips { position: relative }
+.sips span { position: absolute; inset: 0.25rem auto auto 0.7rem; font-size: 0.7rem; color: #e3c9b4; pointer-events: none }
+.sips select { height: 2.75rem; padding: 1rem 1.9rem 0 0.65rem; border-color: #ffffff30; background-color: #3b2c37; color: var(--cream); font-size: 1rem }
+
 @media (width < 40rem) {
   .easel { grid-template-columns: minmax(0, 1fr) }
   .pieces { grid-template-columns: repeat(auto-fill, minmax(6rem, 1fr)) }
+  .finding { flex-basis: 100% }
+  .sips { margin-inline-end: auto }
 }

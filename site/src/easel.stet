@@ -7,7 +7,7 @@ import ./errands
 import ./rules/desert { Desert }
 import ./rules/grid { Cell }
 import ./rules/place { Place }
-import ./rules/sketch { Objection, Piece, Sketch }
+import ./rules/sketch { Objection, Piece, Sips, Sketch, most_water }
 import ./rules/words
 
 live saved = storage.slot("corner-the-mirage.sketch", "")
@@ -66,6 +66,7 @@ pub view Easel(on.play) {
   </div>
   <div class="outcome">
     <Finding trial={@trial} objection={@objection}/>
+    <CanteenField/>
     <button disabled={@sketch == Sketch.starter()} on.click={start_over()}>"Start over"</button>
     if @trial is :passed(_) {
       <a class="button primary" href={Place.drawn(@sketch.code()).link()} on.click={on.play()}>
@@ -85,6 +86,16 @@ view Palette(edit piece: Piece) {
   </div>
 }
 
+view CanteenField() {
+  <label class="sips">
+    <span>"Canteen"</span>
+    <select value={@sketch.canteen} on.change={keep(@sketch.with_canteen(value))}>
+      <option value="">"Automatic"</option>
+      for sips in 1..=most_water { <option value="{sips}">"{sips}"</option> }
+    </select>
+  </label>
+}
+
 view Finding(trial: Trial, objection: Objection?) {
   <p class="finding" role="status" class.warning={objection is not none or trial == :failed}>
     if objection is some(refused) {
@@ -93,7 +104,7 @@ view Finding(trial: Trial, objection: Objection?) {
       match trial {
         :searching => "Looking for a route…"
         :passed(desert) => "{words.prospectus(desert)}"
-        :failed => "No route was found. Is there anything to back the oasis against?"
+        :failed => "{words.no_route(@sketch.canteen)}"
       }
     }
   </p>

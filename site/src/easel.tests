@@ -5,10 +5,14 @@ with test_tabs
 
 fn open_easel() -> BrowserTab {
   tab = open_game()
+  go_to_easel(tab)
+  tab
+}
+
+fn go_to_easel(tab: BrowserTab) {
   tab.click("Map")
   tab.click(css("strong", text: "Draw your own"))
   wait(200ms)
-  tab
 }
 
 fn put(tab: BrowserTab, piece: Str, cell: Str) {
@@ -116,4 +120,108 @@ test "the arrows move over the board, and a piece is drawn under its button" {
   picture = tab.bounding_box(canvas)
   (x, y) = (cell.x + cell.width / 2.0 - picture.x, cell.y + cell.height / 2.0 - picture.y)
   expect tab.color_at(canvas, x, y).b > tab.color_at(canvas, x, y).r
+}
+
+fn choose(tab: BrowserTab, setting: Str) {
+  tab.type("Canteen", setting)
+  wait(200ms)
+}
+
+fn setting_of(tab: BrowserTab) -> Text { text_of(tab, "option:checked") }
+
+fn corner_of(tab: BrowserTab) -> Text? { tab.attribute("Column 1, row 1", "aria-description") }
+
+const starter = "/?desert=drawn-00000000000000t00o000000000r00000000000000"
+
+test "the author can fill the canteen, and play on that water" {
+  tab = open_easel()
+  expect tab.texts(css("option")) == ["Automatic"] + List.filled_by(30, i => "{i + 1}")
+  expect setting_of(tab) == "Automatic"
+  expect text_of(tab, ".finding") == "The shortest route is 5 steps, and the canteen will hold 8."
+  choose(tab, "12")
+  expect text_of(tab, ".finding") == "The shortest route is 5 steps, and the canteen will hold 12."
+  tab.click("Play it")
+  wait(200ms)
+  expect tab.address() == "{starter}-12"
+  expect text_of(tab, ".titles small") == "Drawn by a player, 12 sips"
+  walk(tab, "SEEEE")
+  expect text_of(tab, ".canteen") == "7 sips left"
+  expect tab.name_of(css(".words .stars")) == "3 of 3 stars"
+  tab.click("Draw your own")
+  choose(tab, "Automatic")
+  tab.click("Play it")
+  wait(200ms)
+  expect tab.address() == starter and text_of(tab, ".canteen") == "8 sips left"
+}
+
+test "the canteen is saved, wiped and brought back with the pieces" {
+  tab = open_easel()
+  choose(tab, "12")
+  put(tab, "Palm", "Column 1, row 1")
+  tab.reload()
+  go_to_easel(tab)
+  expect corner_of(tab) == "Palm" and setting_of(tab) == "12"
+  tab.click("Start over")
+  expect corner_of(tab) == "Bare ground" and setting_of(tab) == "Automatic"
+  tab.click("Bring it back")
+  expect corner_of(tab) == "Palm" and setting_of(tab) == "12"
+}
+
+test "a number alone can be wiped and brought back, even the one that Automatic would pack" {
+  tab = open_easel()
+  expect tab.is_disabled("Start over")
+  choose(tab, "8")
+  tab.click("Start over")
+  expect setting_of(tab) == "Automatic" and tab.is_disabled("Start over")
+  tab.click("Bring it back")
+  expect setting_of(tab) == "8"
+}
+
+test "a drawing that was saved before it had a canteen is Automatic" {
+  tab = open_game()
+  tab.store(:local, "corner-the-mirage.sketch", `"r0000000000000t00o000000000r00000000000000"`)
+  tab.reload()
+  go_to_easel(tab)
+  expect corner_of(tab) == "Rock" and setting_of(tab) == "Automatic"
+  expect text_of(tab, ".finding") == "The shortest route is 5 steps, and the canteen will hold 8."
+}
+
+test "two tabs draw on the same pieces and canteen" {
+  (first, second) = (open_easel(), open_easel())
+  choose(first, "12")
+  put(second, "Palm", "Column 1, row 1")
+  choose(first, "9")
+  for tab in [first, second] { expect corner_of(tab) == "Palm" and setting_of(tab) == "9" }
+}
+
+test "a number that's too small stays chosen, but can't be played until it's enough" {
+  tab = open_easel()
+  choose(tab, "4")
+  expect text_of(tab, ".finding")
+    == "No route was found. Is a canteen of 4 enough, and is there anything to back the oasis against?"
+  expect setting_of(tab) == "4" and tab.is_disabled("Play it")
+  put(tab, "Rock", "Column 7, row 3")
+  expect text_of(tab, ".finding") == "The shortest route is 4 steps, and the canteen will hold 4."
+  expect tab.is_enabled("Play it")
+}
+
+test "the canteen can be filled from the keyboard, without walking in the desert behind" {
+  tab = open_easel()
+  tab.focus("Column 1, row 1")
+  tab.press("tab")
+  expect tab.is_focused("Canteen")
+  for _ in 0..7 { tab.press("down") }
+  tab.press("up")
+  wait(200ms)
+  expect text_of(tab, ".finding") == "The shortest route is 5 steps, and the canteen will hold 6."
+  expect tab.is_focused("Canteen") and text_of(tab, ".taken") == "0 steps taken"
+}
+
+test "on a phone, the canteen and the buttons share a row that's on the screen" {
+  tab = open_easel()
+  tab.resize(360, 640)
+  choose(tab, each("Automatic", "4", "30"))
+  (field, button) = (tab.bounding_box("Canteen"), tab.bounding_box("Play it"))
+  expect field.y == button.y and field.y + field.height <= 640.0
+  expect not tab.overflows_horizontally(css("dialog"))
 }

@@ -86,6 +86,10 @@ pub fn Sketch.after_placing(self, piece: Piece, cell: Cell) -> Sketch {
   Sketch.of(pieces, @canteen)
 }
 
+pub fn Sketch.with_canteen(self, canteen: Sips?) -> Sketch {
+  Sketch.of(@pieces, canteen) catch _ { panic("these pieces made a sketch before") }
+}
+
 pub fn Sketch.desert(self) -> Desert? {
   // A drawing is only ever turned down because no route was found.
   claim (result is not none) == (shortest_route(@scene, patience) is :route(_))

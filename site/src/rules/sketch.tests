@@ -86,11 +86,14 @@ test "a code is refused if it's cut short, misspelled, crowded, or lacks a trave
   }
 }
 
-test "whatever is drawn can be read back from its code" (placings: List<(Piece, u8)>) {
-  var sketch = Sketch.starter()
+test "whatever is drawn can be read back from its code" (
+  placings: List<(Piece, u8)>,
+  canteen: Sips?,
+) {
+  var sketch = Sketch.starter().with_canteen(canteen)
   for (piece, at) in placings {
     sketch = sketch.after_placing(piece, ground.cells()[Int(at) % 42]) catch _ { continue }
   }
 
-  expect Sketch.read(sketch.code()) == sketch
+  expect Sketch.read(sketch.code()) == sketch and sketch.canteen == canteen
 }

@@ -5,7 +5,7 @@ import ./hint { Hint }
 import ./journey { levels }
 import ./logbook { Logbook, most_stars }
 import ./scene { Refusal, Scene, sips_in_a_well }
-import ./sketch { Objection, most_things }
+import ./sketch { Objection, Sips, most_things }
 import ./things { Kind, Thing }
 import ./walk { Walk }
 
@@ -55,6 +55,11 @@ pub fn advice(hint: Hint, walk: Walk) -> Text {
 
 pub fn prospectus(desert: Desert) -> Text {
   "The shortest route is {steps(desert.route.size)}, and the canteen will hold {desert.start.water}."
+}
+
+pub fn no_route(canteen: Sips?) -> Text {
+  sips = canteen else return "No route was found. Is there anything to back the oasis against?"
+  "No route was found. Is a canteen of {sips} enough, and is there anything to back the oasis against?"
 }
 
 pub fn objection(refused: Objection) -> Text {
