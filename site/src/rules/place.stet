@@ -46,6 +46,11 @@ pub fn Place.level(self) -> Level? {
   claim if result is some(level) { self is :journey(_) or level.desert.has_no_shorter_route() }
   claim if self is :wild(_) | :daily(_) { result is some(level) and level.desert.route.size >= 11 }
 
+  // If a drawing's link has an ending, it spells exactly the water that the traveler starts with.
+  claim if self is :drawn(code) and code.cut('-').1 is some(ending) and result is some(level) {
+    ending.bytes == signed_decimal(level.desert.start.water) and 1 <= level.desert.start.water <= 30
+  }
+
   match self {
     :journey(stop) => levels[stop - 1]
     :wild(seed) => wilds.level(seed)

@@ -7,6 +7,7 @@ import ./grid { Direction }
 import ./hint { advise }
 import ./kept { KeptWalk }
 import ./logbook { stars_for }
+import ./place { Place }
 import ./scene { arrives, stepped_through }
 import ./visit { Visit }
 import ./walk { Walk, a_walk_is_a_route }
@@ -65,6 +66,14 @@ pub proof fn three_stars_are_never_beaten(visit: Visit, rival: Walk) {
   claim rival.steps.size >= visit.walk.steps.size
 
   a_walk_is_a_route(rival, 0, [])
+}
+
+// Whoever opens a drawing's link that ends in a number starts with exactly that many sips.
+pub fn open_a_numbered_link(letters: Str, sips: Int) -> Visit? {
+  require not letters.has('-')
+  claim if result is some(visit) { visit.walk.now().water == sips }
+
+  Visit.at(try Place.named("drawn-{letters}-{sips}"))
 }
 
 fn follow(edit walk: Walk, route: [Direction]) {

@@ -29,6 +29,7 @@ pub type Sips = Int where 1 <= it <= most_water
 
 // The canteen is Automatic if it's none. The scene has all the water that a route may use.
 pub type Sketch { pieces: List<Piece>, pub readonly canteen: Sips?, pub readonly scene: Scene }
+  claim @scene.water == (@canteen else 30)
 
 pub type Objection = garbled | occupied | within_reach | crowded
 
@@ -46,6 +47,14 @@ fn Sketch.of(take pieces: List<Piece>, canteen: Sips?) -> Sketch {
 }
 
 pub fn Sketch.read(code: Str) -> Sketch? {
+  // Whatever follows the first hyphen is the number in plain digits, and with none it's Automatic.
+  claim if result is some(sketch) {
+    match sketch.canteen {
+      some(sips) => code.cut('-').1 is some(digits) and digits.bytes == signed_decimal(sips)
+      none => not code.has('-')
+    }
+  }
+
   (letters, ending) = code.cut('-')
   canteen: Sips? = if ending is some(digits) { try read_sips(digits) } else { none }
   var pieces = List<Piece>()
@@ -79,6 +88,8 @@ fn position_of(cell: Cell) -> Int { cell.y * ground.width() + cell.x }
 // There's one traveler and one oasis, so those are moved. Any other piece is added, or taken away
 // if it's there already.
 pub fn Sketch.after_placing(self, piece: Piece, cell: Cell) -> Sketch {
+  claim if succeeds { result.canteen == @canteen }
+
   is_unique = piece is :oasis | :traveler
   var pieces =
     @pieces.map(old_piece => if is_unique and old_piece == piece { :bare } else { old_piece })
@@ -87,12 +98,22 @@ pub fn Sketch.after_placing(self, piece: Piece, cell: Cell) -> Sketch {
 }
 
 pub fn Sketch.with_canteen(self, canteen: Sips?) -> Sketch {
+  claim result.canteen == canteen and result.pieces == @pieces
+
   Sketch.of(@pieces, canteen) catch _ { panic("these pieces made a sketch before") }
 }
 
 pub fn Sketch.desert(self) -> Desert? {
   // A drawing is only ever turned down because no route was found.
   claim (result is not none) == (shortest_route(@scene, patience) is :route(_))
+
+  // A number is packed exactly. Otherwise the water goes by the rule that older links were sent
+  // under.
+  claim if @canteen is none {
+    result == provision(@scene, 30_000)
+  } else {
+    if result is some(desert) { desert.start == @scene }
+  }
 
   if @canteen is none { return provision(@scene, patience) }
   :route(route) = shortest_route(@scene, patience) else return none
