@@ -1,6 +1,7 @@
 // Corner the Mirage: a puzzle in which everything distant retreats as you approach.
 import widgets/toasts
 import widgets/tooltips
+import ./bests
 import ./canteen { Canteen }
 import ./commands
 import ./easel
@@ -16,7 +17,13 @@ import ./tools { Tools }
 
 // No handler can write to the browser's storage except through these, so a best walk is only ever
 // saved by recording a visit.
-claim never uses Storage.set except [game.record, shelf.keep, shelf.drop, easel.keep, sounds.toggle]
+claim never uses Storage.set except [
+  bests.record,
+  shelf.keep,
+  shelf.drop,
+  easel.keep,
+  sounds.toggle,
+]
 
 view Page() {
   <main class="game dark" class.traveling={game.is_traveling} on.keydown={commands.press(event)}>

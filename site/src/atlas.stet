@@ -1,5 +1,6 @@
 // The map, from which any desert can be chosen.
 import storage
+import ./bests
 import ./beyond { Beyond }
 import ./game
 import ./miniature { Miniature }
@@ -15,7 +16,7 @@ pub view Atlas(on.choose) {
   var walks = shelf.unfinished()
   live other_tabs = storage.watch(shelf.prefix, on.outside_change: @walks = shelf.unfinished())
 
-  <p class="total">{words.tally(game.logbook)}</p>
+  <p class="total">{words.tally(bests.logbook)}</p>
   <Beyond walks={@walks} on.choose={on.choose()}/>
   for hour in Hour.all {
     <section>
@@ -42,7 +43,7 @@ view Card(stop: Stop, level: Level, walks: [Unfinished], on.choose) {
     <Miniature scene={level.desert.start} hour={level.hour}/>
     <span class="name">"{stop}. {level.title}"</span>
     <span class="marks">
-      <Stars count={game.logbook.stars_at(stop)}/>
+      <Stars count={bests.logbook.stars_at(stop)}/>
       <Progress place={:journey(stop)} walks={walks}/>
     </span>
   </a>

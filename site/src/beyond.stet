@@ -3,6 +3,7 @@ import icons { Icon }
 import locale
 import router
 import time
+import ./bests
 import ./game
 import ./progress { Progress }
 import ./rules/place { Place, wild_count }
@@ -23,7 +24,7 @@ pub view Beyond(walks: [Unfinished], on.choose) {
       <Icon name={icons.sun}/>
       <strong>"Today's desert"</strong>
       <small>
-        match game.logbook.best(@today) {
+        match bests.logbook.best(@today) {
           some(steps) => "Crossed in {steps} steps"
           none => "The same one for everybody"
         }

@@ -10,8 +10,14 @@ import ./rules/place { Place }
 import ./rules/sketch { Objection, Piece, Sips, Sketch, most_water }
 import ./rules/words
 
-live saved = storage.slot("corner-the-mirage.sketch", "")
-live sketch = Sketch.read(@saved.value) else Sketch.starter()
+const sketch_key = "corner-the-mirage.sketch"
+
+live saved = storage.slot(sketch_key, "", area: :unsent)
+
+// What older versions of the page saved. It's only ever read.
+live older = storage.slot(sketch_key, "")
+
+live sketch = Sketch.read(@saved.value) else Sketch.read(@older.value) else Sketch.starter()
 
 fn keep(drawing: Sketch) { @saved.set(drawing.code()) }
 

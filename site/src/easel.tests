@@ -59,7 +59,7 @@ fn newest_offer() -> Text { css("[data-kind]:first-child button", text: "Bring i
 fn oldest_offer() -> Text { css("[data-kind]:last-child button", text: "Bring it back") }
 
 fn saved_drawing(tab: BrowserTab) -> Text {
-  tab.stored(:local, "corner-the-mirage.sketch") else panic("nothing has been drawn")
+  tab.stored(:unsent, "corner-the-mirage.sketch") else panic("nothing has been drawn")
 }
 
 test "however drawings are wiped and brought back, each can still be had" {

@@ -1,28 +1,23 @@
 // The game in progress.
 import router
-import storage
 import widgets/toasts
+import ./bests
 import ./errands
 import ./rules/cue { cue_for }
 import ./rules/grid { Direction }
 import ./rules/journey { levels }
-import ./rules/logbook { Logbook }
 import ./rules/place { Place }
 import ./rules/scene { Refusal }
 import ./rules/visit { Visit }
 import ./shelf
 import ./sounds
 
-// A browser has no lock, so of two tabs that save at once, the one that lost has to save again.
-live saved = storage.slot("corner-the-mirage.logbook", Logbook(), on.outside_change: record(@visit))
-pub live logbook = @saved.value
-
 var visit = Visit.at(:journey(1)) else panic("every stop has a desert")
 pub live place = @visit.place
 pub live level = @visit.level
 pub live walk = @visit.walk
 pub live is_watching = @visit.is_watched
-pub live best_route = @logbook.best_route(@visit)
+pub live best_route = bests.logbook.best_route(@visit)
 
 // Whether a watched walk is going on by itself.
 pub var is_playing = false
@@ -36,13 +31,16 @@ pub live is_traveling = router.query("desert") is some(name) and Place.named(nam
 pub live is_last_stop = @place == :journey(levels.size)
 pub live outcome = @walk.now().outcome()
 
+// The desert that was chosen for the player, when the address led to none.
+var bookmark: Place? = none
+
 // The address says which desert is open and which walk is watched, so links, bookmarks and Back all
 // work.
 task follow_address {
-  restart on router.query("desert"), router.query("walk")
+  restart on router.query("desert"), router.query("walk"), shelf.has_recovered
 
   @is_playing = false
-  name = router.query("desert") else return router.replace(@logbook.bookmark().link())
+  name = router.query("desert") else return go_to_bookmark()
   wanted = Place.named(name) else return turn_back()
 
   // The open desert and the journey's are ready, and needn't wait for a worker to start.
@@ -59,7 +57,20 @@ task follow_address {
 
 fn turn_back() {
   toasts.show("That link doesn't lead to a desert.", kind: :warning)
-  router.replace(@logbook.bookmark().link())
+  go_to_bookmark()
+}
+
+fn go_to_bookmark() {
+  first_gap = bests.bookmark()
+  @bookmark = first_gap
+  router.replace(first_gap.link())
+}
+
+// The bookmark was placed without the bests that a crash had taken.
+task move_bookmark {
+  run while shelf.has_recovered
+
+  if @bookmark == @place and not @is_watching and not @is_traveling { go_to_bookmark() }
 }
 
 fn open(start: Visit) {
@@ -93,17 +104,13 @@ fn retake_step() {
 }
 
 fn finish_step() {
-  record(@visit)
+  bests.record(@visit)
   keep(@visit)
   sounds.play(cue_for(@walk))
 }
 
 fn keep(latest: Visit) {
   if not latest.is_watched { shelf.keep(latest) }
-}
-
-fn record(latest: Visit) {
-  if latest.is_won() { @saved.change(it => it.record(latest)) }
 }
 
 pub fn undo() { rewind(max(@walk.steps.size - 1, 0)) }

@@ -1,4 +1,4 @@
-import test_tabs { BrowserTab, css, wait }
+import test_tabs { BrowserTab, TabStorageArea, css, wait }
 import ./commands
 import ./player { open_game, press_arrows, row_seen, text_of, walk }
 
@@ -63,14 +63,15 @@ test "a logbook that was saved before is read, and an arrival adds only its own 
   wait(300ms)
   walk(tab, "EEEE")
   counts = `"fewest_steps":{"1":6,"wild-3":11,"` + drawing + `":4}`
-  expect tab.stored(:local, key) == `{` + counts + `,"routes":{"` + drawing + `":"EEEE"}}`
+  expect tab.stored(:unsent, key) == `{` + counts + `,"routes":{"` + drawing + `":"EEEE"}}`
 }
 
 test "arriving by Redo counts" {
   tab = open_game()
   walk(tab, "EEEE")
   tab.click("Undo")
-  tab.store(:local, "corner-the-mirage.logbook", none)
+  tab.store(:unsent, "corner-the-mirage.logbook", none, is_heard: false)
+  tab.reload()
   tab.press("y")
   tab.click("Map")
   expect text_of(tab, ".total") == "3 of 60 stars"
@@ -79,7 +80,7 @@ test "arriving by Redo counts" {
 test "a best survives another tab's save that crossed with its own" {
   tab = open_game()
   walk(tab, "EEEE")
-  tab.store(:local, "corner-the-mirage.logbook", `{"fewest_steps":{"2":6}}`)
+  tab.store(:unsent, "corner-the-mirage.logbook", `{"fewest_steps":{"2":6}}`)
   wait(100ms)
   tab.reload()
   tab.click("Map")
@@ -88,7 +89,7 @@ test "a best survives another tab's save that crossed with its own" {
 
 test "the game can be played when what was saved is damaged, and nothing more can be" {
   tab = open_game()
-  tab.store(:local, "corner-the-mirage.logbook", "[nonsense")
+  tab.store(each(TabStorageArea.unsent, :local), "corner-the-mirage.logbook", "[nonsense")
   tab.set_storage_full(true)
   tab.visit("/")
   walk(tab, "EEEE")

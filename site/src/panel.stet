@@ -1,5 +1,6 @@
 // The panel under the desert, with its words and its buttons.
 import icons { Icon }
+import ./bests
 import ./game
 import ./pad { Pad }
 import ./rules/logbook { stars_for }
@@ -80,9 +81,9 @@ view Arrived() {
     </span>
     <Stars count={stars_for(game.walk.steps.size, game.walk.desert)}/>
   </h2>
-  <p class="verdict">{words.verdict(game.walk, game.logbook.best(game.place))}</p>
+  <p class="verdict">{words.verdict(game.walk, bests.logbook.best(game.place))}</p>
   if game.is_last_stop {
-    <p class="tally">"You have {words.tally(game.logbook)}, and the wilds go on for ever."</p>
+    <p class="tally">"You have {words.tally(bests.logbook)}, and the wilds go on for ever."</p>
   }
 }
 

@@ -10,19 +10,46 @@ import ./rules/visit { Visit }
 
 pub const prefix = "corner-the-mirage.walk/"
 
-live latest_change =
-  storage.slot("corner-the-mirage.latest-change", Moment.epoch(), shows_notice: false)
+const latest_key = "corner-the-mirage.latest-change"
+
+// When a walk was last changed. Only the first of these is put back after a crash, which happens a
+// moment after the page opens, and looks just like another tab's save.
+live latest_change = storage.slot(
+  latest_key,
+  Moment.epoch(),
+  area: :unsent,
+  shows_notice: false,
+  on.outside_change: look_for_recovery(),
+)
+
+live latest_local_change = storage.slot(latest_key, Moment.epoch(), shows_notice: false)
+
+var opened_at = Clock.now()
+
+// Whether what a crash had taken has been put back since the page opened.
+pub var has_recovered = false
+
+// Another tab's change is made after this page opened, and is stamped in both areas.
+fn look_for_recovery() {
+  @latest_local_change.read_again()
+  if not (@opened_at <= @latest_change.value <= @latest_local_change.value) {
+    @has_recovered = true
+  }
+}
 
 // The walks that the browser wouldn't take. They last until the page is closed.
 var unsaved = Map<Place, KeptWalk>()
 
 fn key_for(place: Place) -> Text { prefix + place.name() }
 
+// Older versions of the page kept their walks in :local.
+fn text_under(key: Str) -> Text? { Storage.get(:unsent, key) else Storage.get(:local, key) }
+
 pub fn keep(visit: Visit) {
   proved require not visit.is_watched
 
   kept = KeptWalk.of(visit.walk, stamp())
-  if Storage.set(:local, key_for(visit.place), json.encode(kept)) {
+  if Storage.set(:unsent, key_for(visit.place), json.encode(kept)) {
     _ = @unsaved.swap_remove(visit.place)
     return
   }
@@ -36,11 +63,10 @@ pub fn keep(visit: Visit) {
 
 // Each change comes after the last, even if the clock has been set back.
 fn stamp() -> Moment {
-  now = Clock.now()
-  @latest_change.change(it => {
-    it = max(it + 1ms, now)
-    it
-  })
+  next = max(max(@latest_change.value, @latest_local_change.value) + 1ms, Clock.now())
+  @latest_local_change.set(next)
+  @latest_change.set(next)
+  next
 }
 
 // Goes on from where this place's walk was left, if one was kept.
@@ -49,7 +75,7 @@ pub fn resume(start: Visit) -> Visit {
     return start.resuming(kept) else panic("this page took those steps")
   }
 
-  text = Storage.get(:local, key_for(start.place)) else return start
+  text = text_under(key_for(start.place)) else return start
   if json.try_decode<KeptWalk>(text) is some(kept) and start.resuming(kept) is some(visit) {
     return visit
   }
@@ -59,6 +85,7 @@ pub fn resume(start: Visit) -> Visit {
 }
 
 fn drop(place: Place) {
+  _ = Storage.set(:unsent, key_for(place), none)
   _ = Storage.set(:local, key_for(place), none)
   toasts.show("The walk that was kept here was damaged, and has been dropped.", kind: :warning)
 }
@@ -66,9 +93,9 @@ fn drop(place: Place) {
 // A walk that can't be read is left out here, and dropped when its desert opens.
 pub fn unfinished() -> List<Unfinished> {
   var walks = copy @unsaved
-  for key in Storage.keys(:local) {
+  for key in Storage.keys(:unsent) + Storage.keys(:local) {
     place = Place.named(key.strip_prefix(prefix) else continue) else continue
-    kept = json.try_decode<KeptWalk>(Storage.get(:local, key) else continue) else continue
+    kept = json.try_decode<KeptWalk>(text_under(key) else continue) else continue
     if not walks.has(place) { walks[place] = kept }
   }
 

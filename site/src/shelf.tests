@@ -1,4 +1,4 @@
-import test_tabs { css, wait }
+import test_tabs { TabStorageArea, css, wait }
 import ./player { open_game, standing, text_of, walk }
 
 with test_tabs
@@ -52,12 +52,13 @@ test "a dry walk resumes dry, and one that arrived resumes at its start" {
 }
 
 test "a damaged walk is dropped with a notice, and costs no other walk and no best" {
+  set_time_limit(120s)
   (steps, ahead) = each((`["up"]`, "[]"), (`["west"]`, "[]"), (`["east"]`, `["south","south"]`))
   tab = open_game()
   walk(tab, "EEEE")
   tab.click("Undo")
   text = `{"steps":` + steps + `,"ahead":` + ahead + `,"changed_at":"2027-01-09T00:00:00.000Z"}`
-  tab.store(:local, "corner-the-mirage.walk/2", text)
+  tab.store(each(TabStorageArea.unsent, :local), "corner-the-mirage.walk/2", text)
   tab.visit("/?desert=2")
   expect tab.is_visible(dropped) and standing(tab) == "column 1, row 4 with 12"
   expect tab.is_disabled("Redo")

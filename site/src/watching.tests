@@ -1,4 +1,4 @@
-import test_tabs { BrowserTab, css, wait }
+import test_tabs { BrowserTab, TabStorageArea, css, wait }
 import ./player { color_at, open_game, spot, standing, text_of, walk }
 
 with test_tabs
@@ -6,7 +6,9 @@ with test_tabs
 const misfit = "That walk doesn't fit this desert."
 
 fn all_that_is_stored(tab: BrowserTab) -> List<(Text, Text?)> {
-  tab.stored_keys(:local).map(key => (copy key, tab.stored(:local, key)))
+  TabStorageArea.all.flat_map(area => {
+    tab.stored_keys(area).map(key => (copy key, tab.stored(area, key)))
+  })
 }
 
 test "a link's walk is watched from its start, and changes nothing of the watcher's" {
@@ -43,7 +45,7 @@ test "Pause, Undo, Redo and Restart each stop a walk that's playing" {
   tab.click(button)
   wait(1s)
   expect tab.is_visible("Step {step} of 6") and tab.is_enabled("Play")
-  expect tab.stored_keys(:local).is_empty()
+  expect all_that_is_stored(tab).is_empty()
 }
 
 test "a walk that was playing doesn't go on with the watcher's own steps, or when it's gone Back to" {

@@ -94,6 +94,36 @@ pub fn Logbook.record(edit self, visit: Visit) {
   @routes[visit.place.name()] = chart.write_route(visit.walk.steps)
 }
 
+// Takes in each of the other's bests that's shorter, with its steps. An equal one gives its steps
+// only to a best that has none.
+pub fn Logbook.absorb(edit self, other: Logbook) {
+  claim keeps_every_best(other, self)
+
+  // Each desert's count and steps come from the same logbook, and none is made up.
+  claim every name: Text {
+    @entry(name) == if other.betters(old self, name) { other.entry(name) } else { old @entry(name) }
+  }
+
+  for name, step_count in other.fewest_steps {
+    if not other.betters(self, name) { continue }
+    @fewest_steps[name] = step_count
+    match other.routes.get(name) {
+      some(letters) => @routes[name] = letters
+      none => _ = @routes.swap_remove(name)
+    }
+  }
+}
+
+spec fn Logbook.entry(self, name: Text) -> (Int?, Text?) {
+  (@fewest_steps.get(name), @routes.get(name))
+}
+
+fn Logbook.betters(self, other: Logbook, name: Str) -> Bool {
+  mine = @fewest_steps.get(name) else return false
+  theirs = other.fewest_steps.get(name) else return true
+  mine < theirs or mine == theirs and not other.routes.has(name)
+}
+
 pub fn Logbook.stars_at(self, stop: Stop) -> Int {
   stars_for(@best(:journey(stop)) else return 0, levels[stop - 1].desert)
 }

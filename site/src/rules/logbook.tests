@@ -45,6 +45,19 @@ test "each desert keeps a best of its own" {
   expect logbook.fewest_steps.size == 2
 }
 
+test "absorbing keeps the shorter best with its own steps, and the first of two that are equal" {
+  var logbook = json.decode<Logbook>(
+    `{"fewest_steps":{"1":6,"2":6,"3":8,"4":7},"routes":{"1":"NSEEEE","2":"NNEEEE"}}`
+  )
+  logbook.absorb(
+    json.decode<Logbook>(
+      `{"fewest_steps":{"1":4,"2":6,"3":8,"4":9,"5":10},"routes":{"2":"ENNEEE","3":"NNNSWWWW","4":"N"}}`
+    )
+  )
+  expect logbook.fewest_steps.values() == [4, 6, 8, 7, 10]
+  expect json.encode(logbook.routes) == `{"2":"NNEEEE","3":"NNNSWWWW"}`
+}
+
 test "the journey's stars are added up, and its bookmark is at the first gap" {
   entries = [("1", 4), ("2", 8), ("4", 13), ("elsewhere", 1)]
   logbook = Logbook { fewest_steps: Map.of(entries, entry => entry) }
