@@ -1,5 +1,7 @@
+import json
 import test_tabs { BrowserTab, css, wait }
-import ./player { open_game, text_of, walk }
+import ./player { open_game, press_arrows, text_of, walk }
+import ./rules/journey { levels }
 
 with test_tabs
 
@@ -34,4 +36,44 @@ test "once there's room, a tab saves the bests that it couldn't, and keeps anoth
   expect stars_in(tab) == "12 of 60 stars" and not tab.is_visible(warning)
   tab.reload()
   expect stars_in(tab) == "12 of 60 stars"
+}
+
+// A tab that's crossing the journey, and the deserts that it has crossed.
+data Player { tab: BrowserTab, next: Int, crossed: List<Int> = [] }
+
+fn is_saved(tab: BrowserTab, stop: Int) -> Bool {
+  text = tab.stored(:unsent, "corner-the-mirage.logbook") else return false
+  json.decode<Logbook>(text).stars_at(stop) == 3
+}
+
+type Turn = first_arrives | second_arrives | room_changes
+
+test "however two tabs and a full browser take turns, each arrival saves all its bests or says so" {
+  set_time_limit(240s)
+  var players = [1, 6].map(next => Player { tab: open_game("/?desert={next}"), next })
+  for player in players { player.tab.resize(360, 640) }
+  var is_full = false, safe = List<Int>()
+  turns: List<Turn> = [:room_changes, :first_arrives, Turn.all[each(0..3)], Turn.all[each(0..3)]]
+  for turn in turns + [:second_arrives, :first_arrives] {
+    if turn == :room_changes {
+      is_full = not is_full
+      for player in players { player.tab.set_storage_full(is_full) }
+      continue
+    }
+
+    edit player = players[Int(turn)]
+    press_arrows(player.tab, levels[player.next - 1].desert.route)
+    player.crossed.push(player.next)
+    player.next += 1
+    wait(100ms)
+    expect player.tab.is_visible(warning) == is_full
+    if is_full {
+      player.tab.click(css("button", text: "Dismiss"))
+    } else {
+      safe.extend(player.crossed)
+    }
+
+    for stop in safe { expect is_saved(player.tab, stop) }
+    player.tab.press_in("Next desert", "enter")
+  }
 }
