@@ -18,7 +18,7 @@ import ./tools { Tools }
 // No handler can write to the browser's storage except through these, so a best walk is only ever
 // saved by recording a visit.
 claim never uses Storage.set except [
-  bests.record,
+  bests.save,
   shelf.keep,
   shelf.drop,
   easel.keep,

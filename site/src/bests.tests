@@ -7,6 +7,9 @@ with test_tabs
 
 const warning = "Your changes couldn't be saved on this device."
 
+// It's the only notice that has a button, and so a key to reach it.
+fn dismiss_warning(tab: BrowserTab) { tab.click(css("[data-kind]:has(kbd) [aria-label=Dismiss]")) }
+
 fn stars_in(tab: BrowserTab) -> Text {
   tab.press("m")
   total = text_of(tab, ".total")
@@ -23,7 +26,7 @@ test "once there's room, a tab saves the bests that it couldn't, and keeps anoth
   walk(tab, "NNEEEE")
   expect tab.is_visible(warning)
   wait(10s)
-  tab.click("Dismiss")
+  dismiss_warning(tab)
   tab.click("Next desert")
   tab.set_storage_full(false)
   other = open_game("/?desert=4")
@@ -42,7 +45,7 @@ test "once there's room, a tab saves the bests that it couldn't, and keeps anoth
 data Player { tab: BrowserTab, next: Int, crossed: List<Int> = [] }
 
 fn is_saved(tab: BrowserTab, stop: Int) -> Bool {
-  text = tab.stored(:unsent, "corner-the-mirage.logbook") else return false
+  text = tab.stored(:unsent, key) else return false
   json.decode<Logbook>(text).stars_at(stop) == 3
 }
 
@@ -51,7 +54,7 @@ type Turn = first_arrives | second_arrives | room_changes
 test "however two tabs and a full browser take turns, each arrival saves all its bests or says so" {
   set_time_limit(240s)
   var players = [1, 6].map(next => Player { tab: open_game("/?desert={next}"), next })
-  for player in players { player.tab.resize(360, 640) }
+  for player in players { player.tab.set_frame_rate(1) }
   var is_full = false, safe = List<Int>()
   turns: List<Turn> = [:room_changes, :first_arrives, Turn.all[each(0..3)], Turn.all[each(0..3)]]
   for turn in turns + [:second_arrives, :first_arrives] {
@@ -67,13 +70,41 @@ test "however two tabs and a full browser take turns, each arrival saves all its
     player.next += 1
     wait(100ms)
     expect player.tab.is_visible(warning) == is_full
-    if is_full {
-      player.tab.click(css("button", text: "Dismiss"))
-    } else {
-      safe.extend(player.crossed)
-    }
+    if is_full { dismiss_warning(player.tab) } else { safe.extend(player.crossed) }
 
     for stop in safe { expect is_saved(player.tab, stop) }
-    player.tab.press_in("Next desert", "enter")
+    player.tab.click("Next desert")
   }
+}
+
+test "there's one warning, which stays until the bests have been saved" {
+  set_time_limit(120s)
+  tab = open_game("/?desert=1")
+  tab.set_storage_full(true)
+  walk(tab, "EEEE")
+  tab.click("Next desert")
+  walk(tab, "NNEEEE")
+  tab.click("Try again")
+  wait(6s)
+  expect tab.count(css(".toast"), showing: warning) == 1 and stars_in(tab) == "6 of 60 stars"
+  tab.set_storage_full(false)
+  if each(true, false) {
+    tab.click("Try again")
+  } else {
+    for letter in ["z", "y"] { tab.press(letter) }
+  }
+
+  wait(1s)
+  expect not tab.is_visible(warning)
+  tab.reload()
+  expect stars_in(tab) == "6 of 60 stars"
+}
+
+test "an unreadable logbook is set aside whole" {
+  damaged = `{"fewest_steps":{"1":4,"2":"x"}}`
+  tab = open_game()
+  tab.store(:unsent, key, damaged)
+  tab.visit("/?desert=2")
+  walk(tab, "NNEEEE")
+  expect stars_in(tab) == "3 of 60 stars" and tab.stored(:unsent, "{key}.unread") == damaged
 }

@@ -114,6 +114,11 @@ pub fn Logbook.absorb(edit self, other: Logbook) {
   }
 }
 
+pub fn Logbook.joined(take self, other: Logbook) -> Logbook {
+  @absorb(other)
+  self
+}
+
 spec fn Logbook.entry(self, name: Text) -> (Int?, Text?) {
   (@fewest_steps.get(name), @routes.get(name))
 }
