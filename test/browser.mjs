@@ -58,6 +58,7 @@ class Browser {
   #process
   #replies = new Map()
   #sent = 0
+  moves = 0
 
   constructor(origin, profile) { Object.assign(this, { origin, profile }) }
 
@@ -70,7 +71,10 @@ class Browser {
     this.#process.stdio[4].setEncoding('utf8').on('error', () => {}).on('data', text => {
       const messages = (unread + text).split('\0')
       unread = messages.pop()
-      for (const message of messages.map(JSON.parse)) this.#replies.get(message.id)?.(message)
+      for (const message of messages.map(JSON.parse)) {
+        this.#replies.get(message.id)?.(message)
+        if (/^Page\.(frameNavigated|navigatedWithinDocument)$/.test(message.method)) this.moves++
+      }
     })
   }
 
@@ -90,6 +94,7 @@ class Browser {
     const tab = new Tab(this, sessionId)
     const screen = { width: 1100, height: 800, deviceScaleFactor: 1, mobile: false }
     await tab.send('Emulation.setDeviceMetricsOverride', screen)
+    await tab.send('Page.enable')
     await tab.visit(address)
     return tab
   }
@@ -116,22 +121,25 @@ class Tab {
     return reply.result.value
   }
 
+  // A page stays in the back/forward cache only if it's idle as it's left.
   async #load(method, params) {
-    const loadedAt = () => this.run(() => performance.timeOrigin)
-    const before = await loadedAt()
+    await this.run(() => { window.wasLeft = true })
+    await sleep(500)
+    const moves = this.browser.moves
     await this.send(method, params)
-    await becomes(async () => await loadedAt() !== before && await this.text('.titles h1') !== '', true)
+    await becomes(async () => this.browser.moves > moves, true)
+    await this.shows('.titles h1', 'Corner the Mirage')
   }
 
   visit(address) { return this.#load('Page.navigate', { url: this.browser.origin + address }) }
   reload() { return this.#load('Page.reload') }
 
+  wasCached() { return this.run(() => window.wasLeft === true) }
+
   // Presses Back for -1, and Forward for 1.
   async go(way) {
     const { currentIndex, entries } = await this.send('Page.getNavigationHistory')
-    const { id, url } = entries[currentIndex + way]
-    await this.send('Page.navigateToHistoryEntry', { entryId: id })
-    await becomes(() => this.run(() => location.href), url)
+    await this.#load('Page.navigateToHistoryEntry', { entryId: entries[currentIndex + way].id })
   }
 
   text(selector) {

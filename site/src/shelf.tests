@@ -1,4 +1,4 @@
-import test_tabs { TabStorageArea, css, wait }
+import test_tabs { BrowserTab, TabStorageArea, css, wait }
 import ./player { open_game, standing, text_of, walk }
 
 with test_tabs
@@ -109,4 +109,65 @@ test "when the browser is full the player is told once, and the page still keeps
   walk(tab, "E")
   tab.reload()
   expect standing(tab) == "column 2, row 2 with 9"
+}
+
+const starter = "drawn-00000000000000t00o000000000r00000000000000"
+
+// The ways to open a desert that leave its name in the address as it was.
+table Way         | desert: Str {
+  map_card        | "1"
+  unfinished_list | starter
+  play_it         | starter
+  todays_desert   | "2027-03-01"
+  back            | "1"
+}
+
+fn open_again(tab: BrowserTab, way: Way) {
+  if way == :back { return tab.back() }
+  tab.click("Map")
+  if way == :play_it {
+    tab.click(css("strong", text: "Draw your own"))
+    wait(200ms)
+  }
+
+  tab.click(match way {
+    :play_it => "Play it"
+    :unfinished_list => css(".unfinished a")
+    :todays_desert => css("strong", text: "Today's desert")
+    else => css(".stop[aria-current]")
+  })
+}
+
+test "however the open desert is opened again, it shows what a reload would" {
+  set_time_limit(120s)
+  way = Way.all[each(0..5)]
+  tab = open_game("/?desert={way.desert}#earlier")
+  tab.visit("/?desert={way.desert}#later")
+  walk(open_game("/?desert={way.desert}"), "NESW")
+  expect text_of(tab, ".taken") == "0 steps taken"
+  open_again(tab, way)
+  wait(300ms)
+  shown = text_of(tab, ".gauges")
+  tab.reload()
+  wait(300ms)
+  expect shown == text_of(tab, ".gauges") and tab.is_enabled("Undo")
+}
+
+test "a drawing that has just been crossed is played again from its start" {
+  tab = open_game("/?desert={starter}")
+  walk(tab, "SEEEE")
+  open_again(tab, :play_it)
+  expect text_of(tab, ".gauges") == "8 sips left 0 steps taken" and tab.is_enabled("Redo")
+}
+
+test "a walk that couldn't be saved gives way to a later one that could" {
+  tab = open_game("/?desert=1")
+  tab.set_storage_full(true)
+  walk(tab, "E")
+  tab.set_storage_full(false)
+  walk(open_game("/?desert=1"), "NEE")
+  tab.click("Map")
+  expect text_of(tab, ".progress") == "3 steps in"
+  tab.click(css(".stop[aria-current]"))
+  expect text_of(tab, ".taken") == "3 steps taken"
 }
