@@ -17,13 +17,7 @@ import ./tools { Tools }
 
 // No handler can write to the browser's storage except through these, so a best walk is only ever
 // saved by recording a visit.
-claim never uses Storage.set except [
-  bests.save,
-  shelf.keep,
-  shelf.drop,
-  easel.keep,
-  sounds.toggle,
-]
+claim never uses Storage.set except [bests.save, shelf.keep, shelf.drop, easel.keep, sounds.toggle]
 
 view Page() {
   <main class="game dark" class.traveling={game.is_traveling} on.keydown={commands.press(event)}>

@@ -1,4 +1,5 @@
 // The game in progress.
+import browser
 import router
 import widgets/toasts
 import ./bests
@@ -34,10 +35,24 @@ pub live outcome = @walk.now().outcome()
 // The desert that was chosen for the player, when the address led to none.
 var bookmark: Place? = none
 
+var reopenings = 0
+
+// Opening a desert resumes its kept walk, even if the address already names that desert.
+pub fn reopen() { @reopenings += 1 }
+
+// Back and Forward may wake a page that the browser has cached, with its vars as they were left.
+task follow_history {
+  window.on_pageshow(event => if event.persisted { reopen() })
+  loop {
+    await Window.wait_for(["popstate"])
+    reopen()
+  }
+}
+
 // The address says which desert is open and which walk is watched, so links, bookmarks and Back all
 // work.
 task follow_address {
-  restart on router.query("desert"), router.query("walk"), shelf.has_recovered
+  restart on router.query("desert"), router.query("walk"), @reopenings, shelf.has_recovered
 
   @is_playing = false
   name = router.query("desert") else return go_to_bookmark()

@@ -3,6 +3,7 @@ import icons { Icon }
 import widgets/dialog
 import ./atlas { Atlas }
 import ./easel { Easel }
+import ./game
 import ./primer { Primer }
 
 pub table Sheet | title: Str {
@@ -15,6 +16,11 @@ var shown: Sheet? = none
 
 pub fn open(sheet: Sheet) { @shown = sheet }
 fn close() { @shown = none }
+
+fn enter_desert() {
+  close()
+  game.reopen()
+}
 
 pub view Sheets() {
   if @shown is some(sheet) {
@@ -29,9 +35,9 @@ pub view Sheets() {
         <button class="icon" aria-label="Close" on.click={close()}><Icon name={icons.x}/></button>
       </header>
       match sheet {
-        :map => <Atlas on.choose={close()}/>
+        :map => <Atlas on.choose={enter_desert()}/>
         :primer => <Primer/>
-        :easel => <Easel on.play={close()}/>
+        :easel => <Easel on.play={enter_desert()}/>
       }
     </dialog.Dialog>
   }

@@ -71,17 +71,17 @@ fn stamp() -> Moment {
 
 // Goes on from where this place's walk was left, if one was kept.
 pub fn resume(start: Visit) -> Visit {
-  if @unsaved.get(start.place) is some(kept) {
-    return start.resuming(kept) else panic("this page took those steps")
-  }
-
-  text = text_under(key_for(start.place)) else return start
-  if json.try_decode<KeptWalk>(text) is some(kept) and start.resuming(kept) is some(visit) {
-    return visit
-  }
-
+  if latest(start.place) is some(kept) and start.resuming(kept) is some(visit) { return visit }
+  if text_under(key_for(start.place)) is none { return start }
   drop(start.place)
   start
+}
+
+// A walk that this page couldn't save gives way to a later one that another page could.
+fn latest(place: Place) -> KeptWalk? {
+  stored = json.try_decode<KeptWalk>(text_under(key_for(place)) else "")
+  held = @unsaved.get(place) else return stored
+  if stored is some(kept) and kept.changed_at > held.changed_at { kept } else { held }
 }
 
 fn drop(place: Place) {
@@ -92,12 +92,15 @@ fn drop(place: Place) {
 
 // A walk that can't be read is left out here, and dropped when its desert opens.
 pub fn unfinished() -> List<Unfinished> {
-  var walks = copy @unsaved
+  var places = Set.of(@unsaved.keys())
   for key in Storage.keys(:unsent) + Storage.keys(:local) {
-    place = Place.named(key.strip_prefix(prefix) else continue) else continue
-    kept = json.try_decode<KeptWalk>(text_under(key) else continue) else continue
-    if not walks.has(place) { walks[place] = kept }
+    places.add(Place.named(key.strip_prefix(prefix) else continue) else continue)
   }
 
-  walks.map((place, kept) => Unfinished.of(place, kept)).filter_map(walk => walk)
+  var walks = List<Unfinished>()
+  for place in places {
+    walks.push(Unfinished.of(place, latest(place) else continue) else continue)
+  }
+
+  walks
 }
