@@ -70,3 +70,114 @@ test "a double click on a card or on Play it takes no step, and quick clicks on 
   tab.double_click(desert())
   expect text_of(tab, ".gauges") == "6 sips left 2 steps taken"
 }
+
+fn middle_of(tab: BrowserTab, target: Str) -> (F64, F64) {
+  box = tab.bounding_box(target)
+  (box.x + box.width / 2.0, box.y + box.height / 2.0)
+}
+
+fn whole_page() -> Text { css("html") }
+
+test "wherever a second finger lands, and whichever moves or lifts first, there's no step" {
+  set_time_limit(240s)
+  tab = open_on_a_phone()
+  tab.set_frame_rate(1)
+  elsewhere = middle_of(tab, each(desert(), css(".titles h2"), "Step east"))
+  spots = [(300.0, 300.0), elsewhere]
+  for first_down in [0, 1] {
+    for first_up in [0, 1] {
+      for is_swiped in [false, true] {
+        for i in [first_down, 1 - first_down] {
+          tab.finger_down(whole_page(), spots[i].0, spots[i].1, finger: i + 1)
+        }
+
+        tab.finger_up(finger: first_up + 1)
+        last = 1 - first_up
+        if is_swiped {
+          tab.finger_move(whole_page(), spots[last].0, spots[last].1 - 80.0, finger: last + 1)
+        }
+
+        tab.finger_up(finger: last + 1)
+        expect text_of(tab, ".gauges") == untouched
+      }
+    }
+  }
+
+  tab.finger_down(whole_page(), spots[0].0, spots[0].1)
+  tab.finger_up()
+  expect text_of(tab, ".taken") == "1 step taken"
+}
+
+type Hand = mouse | finger
+
+// Presses whatever is on top at this point of the window.
+fn press_at(tab: BrowserTab, hand: Hand, x: F64, y: F64) {
+  top = if tab.count(css("dialog")) > 0 { css("dialog") } else { whole_page() }
+  box = tab.bounding_box(top)
+  if hand == :finger {
+    tab.finger_down(top, x - box.x, y - box.y)
+    tab.finger_up()
+  } else {
+    tab.point_at(top, x - box.x, y - box.y)
+    tab.pointer_down()
+    tab.pointer_up()
+  }
+}
+
+// The second press strays a little, as a person's does.
+fn press_twice(tab: BrowserTab, hand: Hand, spot_pressed: (F64, F64)) {
+  for stray in [0.0, 3.0] {
+    press_at(tab, hand, spot_pressed.0 + stray, spot_pressed.1)
+    wait(200ms)
+  }
+}
+
+test "whatever a double press uncovers as it closes a dialog or opens a desert, there's no step" {
+  set_time_limit(240s)
+  hand = each(Hand.mouse, Hand.finger)
+  tab = open_game("/?desert=2")
+  tab.resize(1100, 800)
+  tab.set_frame_rate(1)
+  walk(tab, "NNEEEE")
+  tab.press("r")
+  for outside in [(60.0, 400.0), middle_of(tab, "Step east"), middle_of(tab, "Step north")] {
+    tab.press("?")
+    wait(1s)
+    press_twice(tab, hand, outside)
+    expect tab.count(css("dialog")) == 0 and text_of(tab, ".gauges") == untouched
+  }
+
+  for control in [css(".stop[href='?desert=2']"), css(".stop[href='?desert=4']")] {
+    tab.press("m")
+    wait(1s)
+    press_twice(tab, hand, middle_of(tab, control))
+    expect tab.count(css("dialog")) == 0 and text_of(tab, ".taken") == "0 steps taken"
+  }
+
+  walk(tab, "EENNEES")
+  onward = tab.bounding_box("Next desert")
+  press_twice(tab, hand, (onward.x + onward.width - 20.0, onward.y + onward.height / 2.0))
+  expect tab.address() == "/?desert=5" and text_of(tab, ".taken") == "0 steps taken"
+}
+
+type Sequel = click_elsewhere | click_later | swipe
+
+test "a press that isn't the rest of a double one counts, however soon after a dialog has closed" {
+  tab = open_game("/?desert=2")
+  tab.press("?")
+  press_at(tab, :finger, 1200.0, 400.0)
+  match Sequel.all[each(0..3)] {
+    :click_elsewhere => press_at(tab, :finger, 900.0, 400.0)
+    :click_later => {
+      wait(700ms)
+      press_at(tab, :finger, 1200.0, 400.0)
+    }
+    :swipe => {
+      tab.finger_down(whole_page(), 1200.0, 400.0)
+      tab.finger_move(whole_page(), 1200.0, 300.0)
+      tab.finger_up()
+    }
+  }
+
+  expect text_of(tab, ".taken") == "1 step taken"
+}
