@@ -7,6 +7,7 @@ import ./commands
 import ./easel
 import ./game
 import ./panel { Panel }
+import ./presses
 import ./rules/words
 import ./scenery { Scenery }
 import ./sheets { Sheets }
@@ -20,7 +21,15 @@ import ./tools { Tools }
 claim never uses Storage.set except [bests.save, shelf.keep, shelf.drop, easel.keep, sounds.toggle]
 
 view Page() {
-  <main class="game dark" class.traveling={game.is_traveling} on.keydown={commands.press(event)}>
+  <main
+    class="game dark"
+    class.traveling={game.is_traveling}
+    on.keydown={commands.press(event)}
+    on.pointerdown={presses.press(event)}
+    on.mousedown={presses.count_clicks(event)}
+    on.pointerup={presses.lift(event)}
+    on.mount={presses.intercept()}
+  >
     <title>"{game.level.title} · Corner the Mirage"</title>
     <header class="sky">
       <Scenery layer={:sky} hour={game.level.hour}/>

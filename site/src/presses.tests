@@ -82,7 +82,7 @@ test "wherever a second finger lands, and whichever moves or lifts first, there'
   set_time_limit(240s)
   tab = open_on_a_phone()
   tab.set_frame_rate(1)
-  elsewhere = middle_of(tab, each(desert(), css(".titles h2"), "Step east"))
+  elsewhere = middle_of(tab, each(desert(), css(".canteen"), "Step east"))
   spots = [(300.0, 300.0), elsewhere]
   for first_down in [0, 1] {
     for first_up in [0, 1] {
@@ -94,7 +94,7 @@ test "wherever a second finger lands, and whichever moves or lifts first, there'
         tab.finger_up(finger: first_up + 1)
         last = 1 - first_up
         if is_swiped {
-          tab.finger_move(whole_page(), spots[last].0, spots[last].1 - 80.0, finger: last + 1)
+          tab.finger_move(whole_page(), spots[last].0, spots[last].1 - 60.0, finger: last + 1)
         }
 
         tab.finger_up(finger: last + 1)
@@ -180,4 +180,14 @@ test "a press that isn't the rest of a double one counts, however soon after a d
   }
 
   expect text_of(tab, ".taken") == "1 step taken"
+}
+
+test "quick presses on the pad all count, and so does a key just after a double click" {
+  tab = open_game("/?desert=18")
+  press_twice(tab, each(Hand.mouse, Hand.finger), middle_of(tab, "Step east"))
+  expect text_of(tab, ".taken") == "2 steps taken"
+  tab.press("?")
+  press_twice(tab, :mouse, (60.0, 400.0))
+  tab.press_in("Step east", "enter")
+  expect text_of(tab, ".taken") == "3 steps taken"
 }

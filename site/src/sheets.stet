@@ -4,6 +4,7 @@ import widgets/dialog
 import ./atlas { Atlas }
 import ./easel { Easel }
 import ./game
+import ./presses
 import ./primer { Primer }
 
 pub table Sheet | title: Str {
@@ -29,6 +30,7 @@ pub view Sheets() {
       key={sheet.name}
       aria-label={sheet.title}
       on.close={close()}
+      on.pointerup={presses.lift(event)}
     >
       <header>
         <h2>{sheet.title}</h2>

@@ -9,6 +9,7 @@ import ./art/mirage { Sprites }
 import ./art/motion { Motion }
 import ./art/picture
 import ./game
+import ./presses
 import ./rules/grid { Direction }
 import ./rules/words
 import ./scout
@@ -46,7 +47,9 @@ fn slide(event: PointerEvent) {
 
 fn lift(event: PointerEvent) {
   is_last_pointer = @pointers.count() == 1
-  wanted = if @pointers.lift(event) { toward(event) } else { heading(@swipe, shortest_swipe) }
+  is_tap = @pointers.lift(event)
+  if (is_tap and presses.is_left_over) or (event.touch and presses.has_had_two_fingers) { return }
+  wanted = if is_tap { toward(event) } else { heading(@swipe, shortest_swipe) }
   if is_last_pointer and wanted is some(direction) { game.step(direction) }
 }
 
