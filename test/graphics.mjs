@@ -38,3 +38,19 @@ await inBrowser('the desert comes back', async browser => {
   await comesToLookLike(tab, before)
   await tab.shows('.canteen', '22 sips left')
 })
+
+for (const controls of [['Map'], ['Map', 'Draw your own'], ['How to play']]) {
+  await inBrowser(`every picture under "${controls.at(-1)}" comes back, open or not`, async browser => {
+    const tab = await openStill(browser)
+    const openSheet = async () => { for (const control of controls) await tab.click(control) }
+    await tab.walk('WW')
+    await openSheet()
+    const before = await settledPictureOf(tab)
+    await resetGraphics(browser, tab)
+    await comesToLookLike(tab, before)
+    await tab.click('Close')
+    await resetGraphics(browser, tab)
+    await openSheet()
+    await comesToLookLike(tab, before)
+  })
+}
