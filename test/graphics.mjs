@@ -7,6 +7,13 @@ async function openStill(browser) {
 
   // With this, nothing shimmers, so two pictures can be compared.
   await tab.send('Emulation.setEmulatedMedia', { features: [{ name: 'prefers-reduced-motion', value: 'reduce' }] })
+
+  // Only the canvases are shown, since the browser's own lettering may come back a shade different.
+  await tab.run(() => {
+    const styles = new CSSStyleSheet()
+    styles.replaceSync('body * { visibility: hidden !important } canvas { visibility: visible !important }')
+    document.adoptedStyleSheets = [styles]
+  })
   await tab.shows('.titles small', '20 of 20')
   return tab
 }

@@ -6,6 +6,7 @@ import ./canteen { Canteen }
 import ./commands
 import ./easel
 import ./game
+import ./graphics
 import ./panel { Panel }
 import ./presses
 import ./rules/words
@@ -28,7 +29,10 @@ view Page() {
     on.pointerdown={presses.press(event)}
     on.mousedown={presses.count_clicks(event)}
     on.pointerup={presses.lift(event)}
-    on.mount={presses.intercept()}
+    on.mount={
+      presses.intercept()
+      graphics.follow()
+    }
   >
     <title>"{game.level.title} · Corner the Mirage"</title>
     <header class="sky">

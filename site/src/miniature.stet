@@ -3,17 +3,24 @@ import browser
 import ./art/light { light_at }
 import ./art/mirage { Sprites }
 import ./art/picture
+import ./graphics
 import ./rules/journey { Hour }
 import ./rules/scene { Scene }
 import ./rules/words
 
 var sprites = Sprites()
 
+task forget_sprites {
+  restart on graphics.restorations
+
+  @sprites = Sprites()
+}
+
 pub view Miniature(scene: Scene, hour: Hour) {
   <div class="miniature">
     <canvas
       aria-hidden="true"
-      key={words.survey(scene)}
+      key={(words.survey(scene), graphics.restorations)}
       on.mount={keep_painted(element, scene, hour)}
     ></canvas>
   </div>

@@ -1,8 +1,10 @@
-// The canvases behind the game, which are painted again only when their size or the hour changes.
+// The canvases behind the game, which are painted again only when their size or the hour changes,
+// or the browser has wiped them.
 import browser
 import ./art/backdrop
 import ./art/brush
 import ./art/light { light_at }
+import ./graphics
 import ./rules/journey { Hour }
 
 pub type Layer = sky | dunes
@@ -11,7 +13,7 @@ pub view Scenery(layer: Layer, hour: Hour) {
   <canvas
     class="scenery"
     aria-hidden="true"
-    key={hour.name}
+    key={(hour.name, graphics.restorations)}
     on.mount={keep_painted(element, layer, hour)}
   ></canvas>
 }

@@ -9,6 +9,7 @@ import ./art/mirage { Sprites }
 import ./art/motion { Motion }
 import ./art/picture
 import ./game
+import ./graphics
 import ./presses
 import ./rules/grid { Direction }
 import ./rules/words
@@ -17,6 +18,14 @@ import ./scout
 // The desert that the latest frame showed, and where everything was in it.
 var shown = game.walk.desert
 var motion = Motion.at_rest(game.walk)
+
+var sprites = Sprites()
+
+task forget_sprites {
+  restart on graphics.restorations
+
+  @sprites = Sprites()
+}
 
 const shortest_swipe = 24.0
 
@@ -84,13 +93,12 @@ pub view Stage() {
 
 fn animate(canvas: HTMLCanvasElement) {
   pen = canvas.get_context("2d") else return
-  var sprites = Sprites()
   var last_frame = await Window.next_frame()
   loop {
     now = await Window.next_frame()
     catch_up((now - last_frame) / 1000.0)
     last_frame = now
-    picture.draw(pen, edit sprites, game.walk, @motion, light_at(game.level.hour))
+    picture.draw(pen, edit @sprites, game.walk, @motion, light_at(game.level.hour))
     if @aim is some(direction) and not game.is_watching {
       guides.draw_forecast(pen, game.walk.now(), direction)
     }
