@@ -96,7 +96,7 @@ pub fn Logbook.record(edit self, visit: Visit) {
 
 // Takes in each of the other's bests that's shorter, with its steps. An equal one gives its steps
 // only to a best that has none.
-pub fn Logbook.absorb(edit self, other: Logbook) {
+fn Logbook.absorb(edit self, other: Logbook) {
   claim keeps_every_best(other, self)
 
   // Each desert's count and steps come from the same logbook, and none is made up.
@@ -115,8 +115,19 @@ pub fn Logbook.absorb(edit self, other: Logbook) {
 }
 
 pub fn Logbook.joined(take self, other: Logbook) -> Logbook {
+  // Each desert has the lower of the two counts, so neither logbook's best is lost or made worse.
+  claim every name: Text {
+    result.fewest_steps.get(name)
+      == lower((old self).fewest_steps.get(name), other.fewest_steps.get(name))
+  }
+
   @absorb(other)
   self
+}
+
+spec fn lower(a: Int?, b: Int?) -> Int? {
+  first = a else return b
+  min(first, b else first)
 }
 
 spec fn Logbook.entry(self, name: Text) -> (Int?, Text?) {
