@@ -29,7 +29,7 @@ fn stored() -> Logbook {
   json.try_decode<Logbook>(Storage.get(:unsent, key) else "") else Logbook()
 }
 
-fn newest() -> Logbook { stored().joined(@older.value).joined(@made) }
+fn newest() -> Logbook { stored().joined(@logbook).joined(@made) }
 
 pub fn record(visit: Visit) {
   if not visit.is_won() { return }

@@ -108,3 +108,17 @@ test "an unreadable logbook is set aside whole" {
   walk(tab, "NNEEEE")
   expect stars_in(tab) == "3 of 60 stars" and tab.stored(:unsent, "{key}.unread") == damaged
 }
+
+test "a best that was saved before is saved again, if room was made by clearing the storage" {
+  tab = open_game("/?desert=1")
+  walk(tab, "EEEE")
+  tab.visit("/?desert=2")
+  tab.set_storage_full(true)
+  walk(tab, "NNEEEE")
+  tab.store(:unsent, key, none)
+  tab.set_storage_full(false)
+  tab.click("Next desert")
+  walk(tab, "NNNSWWWW")
+  tab.reload()
+  expect stars_in(tab) == "9 of 60 stars"
+}
