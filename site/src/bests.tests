@@ -65,6 +65,7 @@ test "however two tabs and a full browser take turns, each arrival saves all its
     }
 
     edit player = players[Int(turn)]
+    expect player.tab.address() == "/?desert={player.next}"
     press_arrows(player.tab, levels[player.next - 1].desert.route)
     player.crossed.push(player.next)
     player.next += 1

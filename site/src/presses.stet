@@ -24,6 +24,7 @@ var lifted_at = 0.0
 // These have to hear an event before the control that it's meant for.
 pub fn intercept() {
   window.on_pointerdown(event => begin(event), capture: true)
+  window.on_keydown(_ => forget(), capture: true)
   window.on_click(event => drop_if_left_over(event), capture: true)
 }
 
@@ -35,7 +36,13 @@ fn begin(event: browser.PointerEvent) {
   @is_left_over = false
 }
 
-// Stet drops these too, but only for half a second. A click from the keyboard has no count.
+// Two clicks that have a key between them aren't a double one.
+fn forget() {
+  @latest = none
+  @is_left_over = false
+}
+
+// Stet drops some of these by itself, but not all. A screen reader's click has no press or count.
 fn drop_if_left_over(event: browser.PointerEvent) {
   if not @is_left_over or event.detail == 0 { return }
   event.prevent_default()

@@ -1,6 +1,7 @@
 // Presses that mustn't take a step, and those like them that must.
 import test_tabs { BrowserTab, css, open_blank_tab, wait }
-import ./player { open_game, spot, text_of, walk }
+import ./player { open_game, press_arrows, spot, text_of, walk }
+import ./rules/samples { route_of }
 
 with test_tabs
 
@@ -190,4 +191,14 @@ test "quick presses on the pad all count, and so does a key just after a double 
   press_twice(tab, :mouse, (60.0, 400.0))
   tab.press_in("Step east", "enter")
   expect text_of(tab, ".taken") == "3 steps taken"
+}
+
+test "Next desert counts each time, however quickly the desert between is crossed" {
+  tab = open_game("/?desert=1")
+  for letters in ["EEEE", "NNEEEE"] {
+    press_arrows(tab, route_of(letters))
+    tab.click("Next desert")
+  }
+
+  expect tab.address() == "/?desert=3"
 }
