@@ -1,5 +1,5 @@
-import test_tabs { css, wait }
-import ./player { color_at, open_game, row_seen, text_of, walk }
+import test_tabs { css }
+import ./player { color_at, open_game, row_seen, text_of, wait_for_paint, wait_to_settle, walk }
 
 with test_tabs
 
@@ -64,7 +64,7 @@ test "the desert turns green on arrival, and back to clay if that's undone" {
   walk(tab, "EEEE")
   expect color_at(tab, 3.0, 1.0).g > color_at(tab, 3.0, 1.0).r
   tab.press("z")
-  wait(1s)
+  wait_to_settle()
   expect color_at(tab, 3.0, 1.0).g < color_at(tab, 3.0, 1.0).r
   expect row_seen(tab, 2) == ". . . @ . o #"
 }
@@ -73,7 +73,7 @@ test "the whole game fits on a phone, whichever way it's held" {
   (width, height) = each((360, 640), (780, 360))
   tab = open_game("/?desert=18")
   tab.resize(width, height)
-  wait(200ms)
+  wait_for_paint()
   expect not tab.overflows_horizontally(css("html"))
   for part in [".canteen", ".tools", "#desert", ".panel"] {
     box = tab.bounding_box(css(part))

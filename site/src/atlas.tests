@@ -1,13 +1,14 @@
-import test_tabs { css, wait }
-import ./player { open_game, text_of, walk }
+import test_tabs { css }
+import ./player { open_game, stars_on_map, text_of, wait_for_outside_change, wait_for_paint, walk }
 
 with test_tabs
 
 test "the map lists every desert with its stars, and leads to the one that's chosen" {
   tab = open_game("/?desert=2")
   walk(tab, "NNEWEEEE")
+  expect stars_on_map(tab) == "2 of 60 stars"
   tab.press("m")
-  expect text_of(tab, ".total") == "2 of 60 stars" and tab.count(css(".stop")) == 20
+  expect tab.count(css(".stop")) == 20
   expect text_of(tab, ".stop[aria-current]") == "2. Out of Line"
   expect tab.count(css(".stop .lit")) == 2 and tab.count(css(".stop[aria-current] .lit")) == 2
   tab.click(css(".name", text: "16. Moonrise"))
@@ -28,7 +29,7 @@ test "looking at the map doesn't disturb a walk" {
 test "each miniature shows its own desert" {
   tab = open_game()
   tab.click("Map")
-  wait(300ms)
+  wait_for_paint()
 
   // Only the first desert has its oasis in the very middle.
   for (stop, has_oasis) in [(1, true), (2, false)] {
@@ -49,6 +50,6 @@ test "the map marks a walk from its first step until it arrives, even in another
   walk(other, "EEE")
   expect tab.count(css(".progress")) == 0
   other.press("z")
-  wait(100ms)
+  wait_for_outside_change()
   expect text_of(tab, ".progress") == "3 steps in"
 }

@@ -1,21 +1,16 @@
 import json
 import test_tabs { BrowserTab, css, wait }
-import ./player { open_game, press_arrows, text_of, walk }
+import ./player { choose_on_map, open_game, press_arrows, stars_on_map, wait_to_settle, walk }
 import ./rules/journey { levels }
 
 with test_tabs
 
 const warning = "Your changes couldn't be saved on this device."
 
+fn wait_for_notice() { wait(100ms) }
+
 // It's the only notice that has a button, and so a key to reach it.
 fn dismiss_warning(tab: BrowserTab) { tab.click(css("[data-kind]:has(kbd) [aria-label=Dismiss]")) }
-
-fn stars_in(tab: BrowserTab) -> Text {
-  tab.press("m")
-  total = text_of(tab, ".total")
-  tab.press("escape")
-  total
-}
 
 test "once there's room, a tab saves the bests that it couldn't, and keeps another tab's" {
   set_time_limit(120s)
@@ -25,7 +20,7 @@ test "once there's room, a tab saves the bests that it couldn't, and keeps anoth
   tab.click("Next desert")
   walk(tab, "NNEEEE")
   expect tab.is_visible(warning)
-  wait(10s)
+  wait(10s)  // Any notice that goes by itself has gone.
   dismiss_warning(tab)
   tab.click("Next desert")
   tab.set_storage_full(false)
@@ -33,12 +28,11 @@ test "once there's room, a tab saves the bests that it couldn't, and keeps anoth
   walk(other, "EENNEES")
   other.close()
   walk(tab, "NNNSWWWW")
-  tab.press("m")
-  tab.click(css(".name", text: "1. First Light"))
+  choose_on_map(tab, "1. First Light")
   walk(tab, "EEEE")
-  expect stars_in(tab) == "12 of 60 stars" and not tab.is_visible(warning)
+  expect stars_on_map(tab) == "12 of 60 stars" and not tab.is_visible(warning)
   tab.reload()
-  expect stars_in(tab) == "12 of 60 stars"
+  expect stars_on_map(tab) == "12 of 60 stars"
 }
 
 // A tab that's crossing the journey, and the deserts that it has crossed.
@@ -69,7 +63,7 @@ test "however two tabs and a full browser take turns, each arrival saves all its
     press_arrows(player.tab, levels[player.next - 1].desert.route)
     player.crossed.push(player.next)
     player.next += 1
-    wait(100ms)
+    wait_for_notice()
     expect player.tab.is_visible(warning) == is_full
     if is_full { dismiss_warning(player.tab) } else { safe.extend(player.crossed) }
 
@@ -86,8 +80,8 @@ test "there's one warning, which stays until the bests have been saved" {
   tab.click("Next desert")
   walk(tab, "NNEEEE")
   tab.click("Try again")
-  wait(6s)
-  expect tab.count(css(".toast"), showing: warning) == 1 and stars_in(tab) == "6 of 60 stars"
+  wait(6s)  // A plain notice would have gone by now.
+  expect tab.count(css(".toast"), showing: warning) == 1 and stars_on_map(tab) == "6 of 60 stars"
   tab.set_storage_full(false)
   if each(true, false) {
     tab.click("Try again")
@@ -95,10 +89,10 @@ test "there's one warning, which stays until the bests have been saved" {
     for letter in ["z", "y"] { tab.press(letter) }
   }
 
-  wait(1s)
+  wait_to_settle()
   expect not tab.is_visible(warning)
   tab.reload()
-  expect stars_in(tab) == "6 of 60 stars"
+  expect stars_on_map(tab) == "6 of 60 stars"
 }
 
 test "an unreadable logbook is set aside whole" {
@@ -107,7 +101,7 @@ test "an unreadable logbook is set aside whole" {
   tab.store(:unsent, key, damaged)
   tab.visit("/?desert=2")
   walk(tab, "NNEEEE")
-  expect stars_in(tab) == "3 of 60 stars" and tab.stored(:unsent, "{key}.unread") == damaged
+  expect stars_on_map(tab) == "3 of 60 stars" and tab.stored(:unsent, "{key}.unread") == damaged
 }
 
 test "a best that was saved before is saved again, if room was made by clearing the storage" {
@@ -121,5 +115,5 @@ test "a best that was saved before is saved again, if room was made by clearing 
   tab.click("Next desert")
   walk(tab, "NNNSWWWW")
   tab.reload()
-  expect stars_in(tab) == "9 of 60 stars"
+  expect stars_on_map(tab) == "9 of 60 stars"
 }

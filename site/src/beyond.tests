@@ -1,6 +1,8 @@
-import test_tabs { BrowserTab, css, open_blank_tab, wait }
+import test_tabs { BrowserTab, css, open_blank_tab }
 import time
-import ./player { open_game, text_of, walk }
+import ./player {
+  choose_on_map, line_drawing, load, open_game, stars_on_map, text_of, wait_for_search, walk,
+}
 import ./rules/pins { pins }
 import ./rules/samples { scene_of }
 import ./rules/words
@@ -9,7 +11,7 @@ with test_tabs
 
 fn step_as_hinted(tab: BrowserTab) {
   tab.press("h")
-  wait(100ms)
+  wait_for_search()
   (_, some(rest)) = text_of(tab, ".report").cut(' ') else panic("there's no hint")
   tab.click("Step {rest.cut('.').0}")
 }
@@ -17,9 +19,8 @@ fn step_as_hinted(tab: BrowserTab) {
 test "today's desert can be crossed by following its hints, and the map remembers that" {
   set_time_limit(120s)
   tab = open_game()
-  tab.click("Map")
-  tab.click(css("strong", text: "Today's desert"))
-  wait(100ms)
+  choose_on_map(tab, "Today's desert")
+  wait_for_search()
   expect tab.address() == "/?desert={time.date(Clock.now())}"
   var step_count = 0
   while not tab.is_visible("Water, at last") {
@@ -28,17 +29,16 @@ test "today's desert can be crossed by following its hints, and the map remember
   }
 
   expect text_of(tab, ".verdict") == "You took {step_count} steps. There's no shorter way."
+  expect stars_on_map(tab) == "0 of 60 stars"
   tab.click("Map")
   expect tab.is_visible("Crossed in {step_count} steps")
-  expect text_of(tab, ".total") == "0 of 60 stars"
 }
 
 test "an uncharted desert's link gives a friend the same desert" {
   set_time_limit(120s)
   tab = open_game()
-  tab.click("Map")
-  tab.click(css("strong", text: "Uncharted desert"))
-  wait(100ms)
+  choose_on_map(tab, "Uncharted desert")
+  wait_for_search()
   expect text_of(tab, ".titles small").starts_with("Uncharted no. ")
   expect open_game(tab.address()).name_of(css("#desert")) == tab.name_of(css("#desert"))
 }
@@ -63,8 +63,7 @@ test "today's desert goes by the date where the player is" {
   tab = open_blank_tab()
   tab.set_time_zone(zone)
   tab.visit("/")
-  tab.click("Map")
-  tab.click(css("strong", text: "Today's desert"))
+  choose_on_map(tab, "Today's desert")
   expect tab.address() == "/?desert={date}"
 }
 
@@ -72,12 +71,10 @@ test "a key that's pressed while a desert is being found doesn't walk in the one
   set_time_limit(120s)
   tab = open_game()
   walk(tab, "EEE")
-  tab.click("Map")
-  tab.click(css("strong", text: "Today's desert"))
+  choose_on_map(tab, "Today's desert")
   expect tab.is_visible("Crossing the dunes…")
   walk(tab, "E")
-  tab.click("Map")
-  expect text_of(tab, ".total") == "0 of 60 stars" and tab.is_disabled("Undo")
+  expect stars_on_map(tab) == "0 of 60 stars" and tab.is_disabled("Undo")
 }
 
 fn take_one_step(tab: BrowserTab) {
@@ -92,19 +89,17 @@ test "the map lists the five unfinished walks off the journey that were changed 
   set_time_limit(5m)
   tab = open_game()
   for name in ["wild-1", "wild-2", "wild-3", "wild-4", "wild-5", "wild-6", "3"] {
-    tab.visit("/?desert={name}")
-    wait(100ms)
+    load(tab, "/?desert={name}")
     take_one_step(tab)
   }
 
   tab.click("Map")
   expect tab.texts(css(".unfinished a")) == listed([6, 5, 4, 3, 2])
-  tab.visit("/?desert=wild-1")
-  wait(100ms)
+  load(tab, "/?desert=wild-1")
   expect text_of(tab, ".taken") == "1 step taken"
   tab.click("Map")
   tab.click(css(".unfinished a:first-child"))
-  wait(100ms)
+  wait_for_search()
   expect tab.address() == "/?desert=wild-6"
   tab.click("Restart")
   tab.click("Map")
@@ -119,8 +114,7 @@ test "a walk is listed as the latest even if the clock has been set back since t
   text = `{"steps":["north"],"ahead":[],"changed_at":` + later + "}"
   tab.store(:local, "corner-the-mirage.walk/2027-03-01", text)
   tab.store(:local, "corner-the-mirage.walk/wild-4", "[nonsense")
-  tab.visit("/?desert=drawn-00000000000000t00o00r000000000000000000000")
-  wait(100ms)
+  load(tab, "/?desert={line_drawing}")
   walk(tab, "EE")
   tab.click("Map")
   expect text_of(tab, ".unfinished a")

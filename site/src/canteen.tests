@@ -1,5 +1,5 @@
-import test_tabs { css, wait }
-import ./player { open_game }
+import test_tabs { css }
+import ./player { open_game, wait_for_paint }
 
 // A drawing can start with 30 sips, and have eleven wells.
 test "the last row of drops is always more than half full" {
@@ -14,7 +14,7 @@ test "on a phone the drops fill even rows, beside the count of steps" with test_
   (stop, wanted) = each((1, "9"), (10, "10 9"), (18, "12 12"))
   tab = open_game("/?desert={stop}")
   tab.resize(360, 640)
-  wait(500ms)
+  wait_for_paint()
   var rows = Map<Int, Int>()
   for drop in tab.bounding_boxes(css(".drop")) {
     rows.get_or_insert(drop.y.round().to_int_clamped(), 0) += 1

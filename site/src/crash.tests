@@ -1,18 +1,16 @@
 // What a crash may take, and how it comes back. test/crash.mjs kills a real browser.
-import test_tabs { BrowserTab, css, wait }
-import ./player { open_game, standing, text_of, walk }
+import test_tabs { BrowserTab }
+import ./player {
+  go_to_easel, open_game, reload, standing, text_of, text_on_map, wait_for_outside_change, walk,
+}
 
 with test_tabs
 
 // The page's walk, the map's stars and marks, and the easel's drawing.
 fn all_that_shows(tab: BrowserTab) -> List<Text> {
-  tab.reload()
-  wait(300ms)
-  var seen: List<Text> = [tab.screen()]
-  tab.click("Map")
-  seen.push(text_of(tab, ".total, .progress"))
-  tab.click(css("strong", text: "Draw your own"))
-  wait(200ms)
+  reload(tab)
+  var seen: List<Text> = [tab.screen(), text_on_map(tab, ".total, .progress")]
+  go_to_easel(tab)
   seen.push(text_of(tab, ".finding"))
   seen
 }
@@ -25,8 +23,7 @@ fn perform(tab: BrowserTab, deed: Deed) {
     :undo => tab.press("z")
     :arrive => for key in ["r", "right", "right", "right", "right"] { tab.press(key) }
     :place_a_rock | :fill_the_canteen => {
-      tab.press("m")
-      tab.click(css("strong", text: "Draw your own"))
+      go_to_easel(tab)
       if deed == :place_a_rock { tab.click("Column 5, row 3") } else { tab.type("Canteen", "12") }
       tab.press("escape")
     }
@@ -52,7 +49,7 @@ fn put_back(tab: BrowserTab, changed_at: Str) {
   tab.store(:unsent, "corner-the-mirage.logbook", `{"fewest_steps":{"1":4,"2":6}}`, is_heard: false)
   tab.store(:unsent, "corner-the-mirage.walk/18", walk)
   tab.store(:unsent, "corner-the-mirage.latest-change", "\"{changed_at}\"")
-  wait(300ms)
+  wait_for_outside_change()
 }
 
 test "a walk that's put back shows with no reload, even if the clock has been set back since" {
@@ -81,7 +78,7 @@ test "another tab's steps and bests aren't taken for what's put back" {
   (idle, busy) = (open_game(), open_game())
   walk(busy, "EEEE")
   busy.press("z")
-  wait(300ms)
+  wait_for_outside_change()
   expect idle.address() == "/?desert=1" and standing(idle) == "column 1, row 3 with 9"
 }
 

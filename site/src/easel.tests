@@ -1,5 +1,7 @@
-import test_tabs { BrowserTab, css, wait }
-import ./player { open_game, text_of, walk }
+import test_tabs { BrowserTab, css }
+import ./player {
+  go_to_easel, open_game, reload, starter_drawing, text_of, wait_for_paint, wait_for_search, walk,
+}
 
 with test_tabs
 
@@ -9,16 +11,10 @@ fn open_easel() -> BrowserTab {
   tab
 }
 
-fn go_to_easel(tab: BrowserTab) {
-  tab.click("Map")
-  tab.click(css("strong", text: "Draw your own"))
-  wait(200ms)
-}
-
 fn put(tab: BrowserTab, piece: Str, cell: Str) {
   tab.click(piece)
   tab.click(cell)
-  wait(200ms)
+  wait_for_search()
 }
 
 test "a desert can be drawn, played, and drawn on again" {
@@ -27,11 +23,10 @@ test "a desert can be drawn, played, and drawn on again" {
   put(tab, "Rock", "Column 5, row 3")
   expect text_of(tab, ".finding") == "The shortest route is 2 steps, and the canteen will hold 5."
   tab.click("Play it")
-  wait(200ms)
+  wait_for_search()
   walk(tab, "EE")
   expect tab.is_visible("Water, at last") and text_of(tab, ".canteen") == "3 sips left"
-  tab.reload()
-  wait(200ms)
+  reload(tab)
   walk(tab, "EE")
   tab.click("Draw your own")
   expect tab.attribute("Column 5, row 3", "aria-description") == "Rock"
@@ -95,7 +90,7 @@ test "a drawing can't be played until it has a route" {
   tab = open_easel()
   tab.click("Column 7, row 4")
   expect tab.is_disabled("Play it")
-  wait(200ms)
+  wait_for_search()
   expect text_of(tab, ".finding").starts_with("No route was found.") and tab.is_disabled("Play it")
   put(tab, "Rock", "Column 7, row 4")
   expect tab.is_enabled("Play it")
@@ -115,7 +110,7 @@ test "the arrows move over the board, and a piece is drawn under its button" {
   tab.click("Oasis")
   tab.focus("Column 1, row 1")
   for key in ["up", "right", "right", "down", "enter"] { tab.press(key) }
-  wait(200ms)
+  wait_for_paint()
   (cell, canvas) = (tab.bounding_box("Column 3, row 2"), css(".board canvas"))
   picture = tab.bounding_box(canvas)
   (x, y) = (cell.x + cell.width / 2.0 - picture.x, cell.y + cell.height / 2.0 - picture.y)
@@ -124,14 +119,12 @@ test "the arrows move over the board, and a piece is drawn under its button" {
 
 fn choose(tab: BrowserTab, setting: Str) {
   tab.type("Canteen", setting)
-  wait(200ms)
+  wait_for_search()
 }
 
 fn setting_of(tab: BrowserTab) -> Text { text_of(tab, "option:checked") }
 
 fn corner_of(tab: BrowserTab) -> Text? { tab.attribute("Column 1, row 1", "aria-description") }
-
-const starter = "/?desert=drawn-00000000000000t00o000000000r00000000000000"
 
 test "the author can fill the canteen, and play on that water" {
   tab = open_easel()
@@ -141,8 +134,8 @@ test "the author can fill the canteen, and play on that water" {
   choose(tab, "12")
   expect text_of(tab, ".finding") == "The shortest route is 5 steps, and the canteen will hold 12."
   tab.click("Play it")
-  wait(200ms)
-  expect tab.address() == "{starter}-12"
+  wait_for_search()
+  expect tab.address() == "/?desert={starter_drawing}-12"
   expect text_of(tab, ".titles small") == "Drawn by a player, 12 sips"
   walk(tab, "SEEEE")
   expect text_of(tab, ".canteen") == "7 sips left"
@@ -150,8 +143,8 @@ test "the author can fill the canteen, and play on that water" {
   tab.click("Draw your own")
   choose(tab, "Automatic")
   tab.click("Play it")
-  wait(200ms)
-  expect tab.address() == starter and text_of(tab, ".canteen") == "8 sips left"
+  wait_for_search()
+  expect tab.address() == "/?desert={starter_drawing}" and text_of(tab, ".canteen") == "8 sips left"
 }
 
 test "the canteen is saved, wiped and brought back with the pieces" {
@@ -212,7 +205,7 @@ test "the canteen can be filled from the keyboard, without walking in the desert
   expect tab.is_focused("Canteen")
   for _ in 0..7 { tab.press("down") }
   tab.press("up")
-  wait(200ms)
+  wait_for_search()
   expect text_of(tab, ".finding") == "The shortest route is 5 steps, and the canteen will hold 6."
   expect tab.is_focused("Canteen") and text_of(tab, ".taken") == "0 steps taken"
 }

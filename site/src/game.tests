@@ -1,6 +1,9 @@
-import test_tabs { BrowserTab, TabStorageArea, css, wait }
+import test_tabs { BrowserTab, TabStorageArea, css }
 import ./commands
-import ./player { open_game, press_arrows, row_seen, text_of, walk }
+import ./player {
+  choose_on_map, line_drawing, load, open_game, press_arrows, row_seen, stars_on_map, text_of,
+  wait_for_outside_change, wait_for_paint, wait_to_settle, walk,
+}
 
 with test_tabs
 
@@ -9,7 +12,7 @@ test "Enter goes on to the next desert, and Back returns" {
   expect not tab.is_visible("Next desert")
   walk(tab, "EEEE")
   tab.press("enter")
-  wait(300ms)
+  wait_for_paint()
   expect text_of(tab, ".titles h2") == "Out of Line 2 of 20"
   expect tab.title() == "Out of Line · Corner the Mirage"
   expect row_seen(tab, 1) == ". . . . . . #" and row_seen(tab, 3) == "@ . . o . . ."
@@ -53,17 +56,16 @@ test "two tabs add to one logbook, and the game reopens at the first desert that
 }
 
 test "a logbook that was saved before is read, and an arrival adds only its own desert's name" {
-  (key, drawing) = ("corner-the-mirage.logbook", "drawn-00000000000000t00o00r000000000000000000000")
+  key = "corner-the-mirage.logbook"
   tab = open_game()
   tab.store(:local, key, `{"fewest_steps":{"1":6,"wild-3":11}}`)
   tab.visit("/")
   expect tab.address() == "/?desert=2"
   walk(tab, "NNEEE")
-  tab.visit("/?desert={drawing}")
-  wait(300ms)
+  load(tab, "/?desert={line_drawing}")
   walk(tab, "EEEE")
-  counts = `"fewest_steps":{"1":6,"wild-3":11,"` + drawing + `":4}`
-  expect tab.stored(:unsent, key) == `{` + counts + `,"routes":{"` + drawing + `":"EEEE"}}`
+  counts = `"fewest_steps":{"1":6,"wild-3":11,"` + line_drawing + `":4}`
+  expect tab.stored(:unsent, key) == `{` + counts + `,"routes":{"` + line_drawing + `":"EEEE"}}`
 }
 
 test "arriving by Redo counts" {
@@ -73,18 +75,16 @@ test "arriving by Redo counts" {
   tab.store(:unsent, "corner-the-mirage.logbook", none, is_heard: false)
   tab.reload()
   tab.press("y")
-  tab.click("Map")
-  expect text_of(tab, ".total") == "3 of 60 stars"
+  expect stars_on_map(tab) == "3 of 60 stars"
 }
 
 test "a best survives another tab's save that crossed with its own" {
   tab = open_game()
   walk(tab, "EEEE")
   tab.store(:unsent, "corner-the-mirage.logbook", `{"fewest_steps":{"2":6}}`)
-  wait(100ms)
+  wait_for_outside_change()
   tab.reload()
-  tab.click("Map")
-  expect text_of(tab, ".total") == "6 of 60 stars"
+  expect stars_on_map(tab) == "6 of 60 stars"
 }
 
 test "the game can be played when what was saved is damaged, and nothing more can be" {
@@ -97,12 +97,13 @@ test "the game can be played when what was saved is damaged, and nothing more ca
 }
 
 test "the journey leads on into the wilds, and going Back calls off the search" {
+  set_time_limit(120s)
   tab = open_game("/?desert=20")
   walk(tab, "WWWSSESEENNNENWWESSSSEWWWNWNN")
   tab.click("Next desert")
   expect tab.is_visible("Crossing the dunes…")
   tab.back()
-  wait(1s)
+  wait_to_settle()
   expect text_of(tab, ".titles h2") == "The Last Oasis 20 of 20"
   expect not tab.is_visible("Crossing the dunes…")
 }
@@ -112,36 +113,34 @@ test "a walk is still there when the player goes Back from a desert that hasn't 
   tab = open_game("/?desert=2")
   walk(tab, "NNE")
   set_out_and_turn_back(tab, [])
-  wait(1s)
+  wait_to_settle()
   expect text_of(tab, ".canteen") == "9 sips left"
 }
 
 test "nothing that's pressed on the way to another desert touches the walk that was left" {
   set_time_limit(120s)
-  name = each("11", "wild-3", "2027-01-09", "drawn-00000000000000t00o00r000000000000000000000")
+  name = each("11", "wild-3", "2027-01-09", line_drawing)
   tab = open_game("/?desert={name}")
   walk(tab, "NSN")
   left = (tab.name_of(css("#desert")), text_of(tab, ".canteen"))
   keys = commands.main_keys.filter(command => command.id is not :open(_)).map(it => copy it.keys)
   set_out_and_turn_back(tab, keys)
-  wait(1s)
+  wait_to_settle()
   expect (tab.name_of(css("#desert")), text_of(tab, ".canteen")) == left
 }
 
 fn set_out_and_turn_back(tab: BrowserTab, keys: [Text]) {
-  tab.click("Map")
-  tab.click(css("strong", text: "Today's desert"))
+  choose_on_map(tab, "Today's desert")
   for key in keys { tab.press(key) }
   expect tab.is_visible("Crossing the dunes…")
   tab.back()
 }
 
 test "a drawing's link opens only if there's a route through it" {
-  tab = open_game("/?desert=drawn-00000000000000t00o00r000000000000000000000")
+  tab = open_game("/?desert={line_drawing}")
   expect text_of(tab, ".titles h2") == "Lines in the Sand Drawn by a player"
   expect text_of(tab, ".canteen") == "7 sips left"
-  tab.visit("/?desert=drawn-00000000000000t00o000000000000000000000000")
-  wait(300ms)
+  load(tab, "/?desert=drawn-00000000000000t00o000000000000000000000000")
   expect tab.is_visible("That link doesn't lead to a desert.") and tab.address() == "/?desert=1"
 }
 

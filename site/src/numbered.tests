@@ -1,56 +1,51 @@
 // Playing a drawing whose link has a number of sips.
-import test_tabs { css, wait }
-import ./player { open_game, standing, text_of, walk }
+import test_tabs { css }
+import ./player { line_drawing, load, open_game, standing, text_of, wait_for_search, walk }
 
 with test_tabs
 
-const line = "drawn-00000000000000t00o00r000000000000000000000"
-
 test "a number makes a desert of its own, even if Automatic packs the same" {
-  tab = open_game("/?desert={line}")
+  tab = open_game("/?desert={line_drawing}")
   expect standing(tab) == "column 1, row 3 with 7"
   walk(tab, "E")
-  tab.visit("/?desert={line}-7")
-  wait(300ms)
+  load(tab, "/?desert={line_drawing}-7")
   expect standing(tab) == "column 1, row 3 with 7" and text_of(tab, ".taken") == "0 steps taken"
   walk(tab, "EE")
   tab.click("Map")
   expect tab.texts(css(".unfinished a"))
     == ["Drawn by a player, 7 sips 2 steps in", "Drawn by a player 1 step in"]
   tab.click(css(".unfinished a:last-child"))
-  wait(300ms)
+  wait_for_search()
   expect standing(tab) == "column 2, row 3 with 6"
   tab.back()
-  wait(300ms)
+  wait_for_search()
   expect standing(tab) == "column 3, row 3 with 5"
 }
 
 test "a walk is sent with its number, and is a best only under that number" {
-  tab = open_game("/?desert={line}-30")
+  tab = open_game("/?desert={line_drawing}-30")
   walk(tab, "EEEE")
   expect tab.is_visible("Water, at last") and text_of(tab, ".canteen") == "26 sips left"
   expect tab.is_visible("Watch my best")
   tab.click("Copy this walk")
-  sent = "/?desert={line}-30&walk=EEEE"
+  sent = "/?desert={line_drawing}-30&walk=EEEE"
   expect tab.copied() is some(link) and link.ends_with(sent)
-  tab.visit(sent)
-  wait(300ms)
+  load(tab, sent)
   expect tab.is_visible("Step 0 of 4") and text_of(tab, ".canteen") == "30 sips left"
   tab.click("Copy a link")
-  expect tab.copied() is some(link) and link.ends_with("/?desert={line}-30")
-  for other in [line, "{line}-29"] {
-    tab.visit("/?desert={other}")
-    wait(300ms)
+  expect tab.copied() is some(link) and link.ends_with("/?desert={line_drawing}-30")
+  for other in [line_drawing, "{line_drawing}-29"] {
+    load(tab, "/?desert={other}")
     expect tab.is_visible("Hint") and not tab.is_visible("Watch my best")
   }
 }
 
 test "a hint goes by the number" {
-  tab = open_game("/?desert={line}-6")
+  tab = open_game("/?desert={line_drawing}-6")
   walk(tab, "NSNSNS")
   expect tab.is_visible("The canteen is dry")
   tab.press("h")
-  wait(500ms)
+  wait_for_search()
   expect text_of(tab, ".report") == "No way on was found, but there was one 4 steps ago."
   tab.click("Go back")
   expect text_of(tab, ".taken") == "2 steps taken" and text_of(tab, ".canteen") == "4 sips left"
@@ -74,25 +69,23 @@ test "the stars go by the shortest route on the water that's given" {
 // The last is well spelled, but the route takes four sips.
 test "a link leads nowhere if its ending is wrong, or its number is too small" {
   ending = each("-0", "-31", "-07", "-x", "-12-12", "-", "-%2B7", "-3")
-  tab = open_game("/?desert={line}{ending}")
+  tab = open_game("/?desert={line_drawing}{ending}")
   expect tab.is_visible("That link doesn't lead to a desert.") and tab.address() == "/?desert=1"
 }
 
 // This is what the page wrote before drawings had numbers.
 test "an old link keeps its water, best and kept walk, whatever is done under a number" {
   tab = open_game()
-  logbook = `{"fewest_steps":{"` + line + `":6},"routes":{"` + line + `":"NSEEEE"}}`
+  logbook = `{"fewest_steps":{"` + line_drawing + `":6},"routes":{"` + line_drawing + `":"NSEEEE"}}`
   tab.store(:local, "corner-the-mirage.logbook", logbook)
   kept = `{"steps":["north","south"],"ahead":[],"changed_at":"2027-03-01T09:00:00.506252Z"}`
-  tab.store(:local, "corner-the-mirage.walk/{line}", kept)
-  tab.visit("/?desert={line}-7")
-  wait(300ms)
+  tab.store(:local, "corner-the-mirage.walk/{line_drawing}", kept)
+  load(tab, "/?desert={line_drawing}-7")
   walk(tab, "EEEE")
   expect tab.is_visible("Water, at last")
-  tab.visit("/?desert={line}")
-  wait(300ms)
+  load(tab, "/?desert={line_drawing}")
   expect standing(tab) == "column 1, row 3 with 5" and text_of(tab, ".taken") == "2 steps taken"
   tab.click("Watch my best")
-  expect tab.address() == "/?desert={line}&walk=NSEEEE"
+  expect tab.address() == "/?desert={line_drawing}&walk=NSEEEE"
   expect tab.is_visible("Step 0 of 6") and text_of(tab, ".canteen") == "7 sips left"
 }

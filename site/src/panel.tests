@@ -1,5 +1,5 @@
-import test_tabs { css, wait }
-import ./player { open_game, standing, text_of, walk }
+import test_tabs { css }
+import ./player { open_game, standing, text_of, wait_for_paint, wait_for_search, walk }
 
 with test_tabs
 
@@ -25,7 +25,7 @@ test "the steps that a hint takes back lie ahead too" {
   tab = open_game()
   walk(tab, "NSNSNSNSN")
   tab.press("h")
-  wait(500ms)
+  wait_for_search()
   tab.click("Go back")
   for _ in 0..5 { tab.press("y") }
   expect standing(tab) == "column 1, row 2 with 0" and tab.is_disabled("Redo")
@@ -36,7 +36,7 @@ test "on a phone every button fits, and neither Redo nor the desert moves, whate
   (width, height) = each((360, 640), (780, 360))
   tab = open_game()
   tab.resize(width, height)
-  wait(200ms)
+  wait_for_paint()
   places = (tab.bounding_box("Redo"), tab.bounding_box(css("#desert")))
   walk(tab, "EEEE")
   for button in ["Undo", "Watch my best", "Play", "Back to my walk", "Redo"] {

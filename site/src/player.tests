@@ -3,13 +3,63 @@ import test_tabs { BrowserTab, TestColor, css, open_tab, wait }
 import ./rules/grid { Area, Direction }
 import ./rules/samples { route_of }
 
+// Two drawings, by the names that their links have. The first is crossed by EEEE, and the second,
+// which the easel starts with, by SEEEE.
+pub const line_drawing = "drawn-00000000000000t00o00r000000000000000000000"
+pub const starter_drawing = "drawn-00000000000000t00o000000000r00000000000000"
+
 // A low frame rate keeps the tests quick.
 pub fn open_game(address: Str = "/") -> BrowserTab {
   tab = open_tab(address)
   tab.set_frame_rate(10)
-  wait(300ms)
+  wait_for_search()
+  wait_for_paint()
   tab
 }
+
+// A worker finds each hint, the easel's route, and any desert that's off the journey.
+pub fn wait_for_search() { wait(100ms) }
+
+// The next frame lays the page out and paints its canvases.
+pub fn wait_for_paint() { wait(200ms) }
+
+// Whatever is sliding, fading or being found has time to finish.
+pub fn wait_to_settle() { wait(1s) }
+
+// A page hears of a save that it didn't make, and answers it.
+pub fn wait_for_outside_change() { wait(300ms) }
+
+// These two wait until the desert has opened.
+pub fn load(tab: BrowserTab, address: Str) {
+  tab.visit(address)
+  wait_for_search()
+}
+
+pub fn reload(tab: BrowserTab) {
+  tab.reload()
+  wait_for_search()
+}
+
+// Opens the map, and chooses a card such as "2. Out of Line" or "Today's desert".
+pub fn choose_on_map(tab: BrowserTab, name: Str) {
+  tab.click("Map")
+  tab.click(css(".name, .beyond strong", text: name))
+}
+
+pub fn go_to_easel(tab: BrowserTab) {
+  choose_on_map(tab, "Draw your own")
+  wait_for_search()
+}
+
+// Opens the map to read part of it, and closes it again.
+pub fn text_on_map(tab: BrowserTab, selector: Str) -> Text {
+  tab.press("m")
+  text = text_of(tab, selector)
+  tab.press("escape")
+  text
+}
+
+pub fn stars_on_map(tab: BrowserTab) -> Text { text_on_map(tab, ".total") }
 
 // The cells that are in view in a desert of 7 by 5 that no mirage has drifted out of.
 const usual_view = Area { left: 0, top: 0, right: 6, bottom: 4 }
@@ -47,7 +97,7 @@ pub fn press_arrows(tab: BrowserTab, route: [Direction]) {
 // Takes a route such as "EEN", and lets the picture settle.
 pub fn walk(tab: BrowserTab, letters: Str) {
   press_arrows(tab, route_of(letters))
-  wait(1s)
+  wait_to_settle()
 }
 
 pub fn text_of(tab: BrowserTab, selector: Str) -> Text { tab.texts(css(selector)).join(" | ") }

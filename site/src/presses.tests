@@ -1,6 +1,6 @@
 // Presses that mustn't take a step, and those like them that must.
 import test_tabs { BrowserTab, css, open_blank_tab, wait }
-import ./player { open_game, press_arrows, spot, text_of, walk }
+import ./player { go_to_easel, open_game, press_arrows, spot, text_of, wait_to_settle, walk }
 import ./rules/samples { route_of }
 
 with test_tabs
@@ -18,7 +18,7 @@ fn open_on_a_phone() -> BrowserTab {
   tab.set_frame_rate(10)
   walk(tab, "NNEEEE")
   tab.click("Restart")
-  wait(1s)
+  wait_to_settle()
   tab
 }
 
@@ -60,11 +60,10 @@ test "a double click on a card or on Play it takes no step, and quick clicks on 
   tab.click("Map")
   tab.double_click(css(".stop[href='?desert=2']"))
   expect text_of(tab, ".gauges") == untouched and arrives_by_redo(tab)
-  tab.click("Map")
-  tab.click(css("strong", text: "Draw your own"))
-  wait(1s)
+  go_to_easel(tab)
+  wait_to_settle()
   tab.double_click("Play it")
-  wait(1s)
+  wait_to_settle()
   expect text_of(tab, ".gauges") == "8 sips left 0 steps taken"
   (across, down) = spot(tab, 6.0, 1.5)
   tab.point_at(desert(), across, down)
@@ -129,7 +128,7 @@ fn press_at(tab: BrowserTab, hand: Hand, x: F64, y: F64) {
 fn press_twice(tab: BrowserTab, hand: Hand, spot_pressed: (F64, F64)) {
   for stray in [0.0, 3.0] {
     press_at(tab, hand, spot_pressed.0 + stray, spot_pressed.1)
-    wait(200ms)
+    wait(200ms)  // This is well within the half second of a double press.
   }
 }
 
@@ -143,14 +142,14 @@ test "whatever a double press uncovers as it closes a dialog or opens a desert, 
   tab.press("r")
   for outside in [(60.0, 400.0), middle_of(tab, "Step east"), middle_of(tab, "Step north")] {
     tab.press("?")
-    wait(1s)
+    wait_to_settle()
     press_twice(tab, hand, outside)
     expect tab.count(css("dialog")) == 0 and text_of(tab, ".gauges") == untouched
   }
 
   for control in [css(".stop[href='?desert=2']"), css(".stop[href='?desert=4']")] {
     tab.press("m")
-    wait(1s)
+    wait_to_settle()
     press_twice(tab, hand, middle_of(tab, control))
     expect tab.count(css("dialog")) == 0 and text_of(tab, ".taken") == "0 steps taken"
   }
@@ -170,7 +169,7 @@ test "a press that isn't the rest of a double one counts, however soon after a d
   match Sequel.all[each(0..3)] {
     :click_elsewhere => press_at(tab, :finger, 900.0, 400.0)
     :click_later => {
-      wait(700ms)
+      wait(700ms)  // This is too long for a double press.
       press_at(tab, :finger, 1200.0, 400.0)
     }
     :swipe => {

@@ -1,5 +1,5 @@
-import test_tabs { wait }
-import ./player { color_at, open_game, text_of, walk }
+import test_tabs
+import ./player { color_at, open_game, text_of, wait_for_paint, wait_for_search, walk }
 
 with test_tabs
 
@@ -8,7 +8,8 @@ test "a hint names the next step and marks it, until the player moves" {
   walk(tab, "NE")
   expect color_at(tab, 1.15, 1.15).r < 255
   tab.click("Hint")
-  wait(500ms)
+  wait_for_search()
+  wait_for_paint()
   expect text_of(tab, ".report") == "Go north. You can be at the oasis in 4 steps."
   expect color_at(tab, 1.15, 1.15).r == 255 and text_of(tab, ".canteen") == "10 sips left"
   walk(tab, "N")
@@ -19,7 +20,8 @@ test "when there's no way on, a hint offers to go back to where there was" {
   tab = open_game()
   walk(tab, "NSNSNSNSN")
   tab.press("h")
-  wait(500ms)
+  wait_for_search()
+  wait_for_paint()
   expect text_of(tab, ".report") == "No way on was found, but there was one 5 steps ago."
   expect color_at(tab, 1.15, 1.15).r < 255
   tab.click("Go back")
@@ -31,7 +33,7 @@ test "a hint doesn't pass off a search that gave up as a dead end" {
   tab = open_game("/?desert=drawn-w0w0r0000d00000rrw000t00wo0000000000r0000r")
   walk(tab, "SNE")
   tab.press("h")
-  wait(500ms)
+  wait_for_search()
   said = text_of(tab, ".report")
   walk(tab, "WNNNEESESSWWSEEEE")
   expect tab.is_visible("Water, at last")

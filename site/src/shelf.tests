@@ -1,5 +1,8 @@
-import test_tabs { BrowserTab, TabStorageArea, css, wait }
-import ./player { open_game, standing, text_of, walk }
+import test_tabs { BrowserTab, TabStorageArea, css }
+import ./player {
+  choose_on_map, go_to_easel, line_drawing, open_game, reload, standing, stars_on_map,
+  starter_drawing, text_of, wait_for_search, walk,
+}
 
 with test_tabs
 
@@ -25,14 +28,13 @@ test "a walk resumes where it was left, with its steps behind and ahead" {
 
 test "every kind of desert resumes its walk after a reload" {
   set_time_limit(120s)
-  name = each("1", "wild-3", "2027-01-09", "drawn-00000000000000t00o00r000000000000000000000")
+  name = each("1", "wild-3", "2027-01-09", line_drawing)
   tab = open_game("/?desert={name}")
   start = tab.name_of(css("#desert"))
   walk(tab, "NESW")
   (left, water) = (tab.name_of(css("#desert")), text_of(tab, ".gauges"))
   expect tab.is_enabled("Undo")
-  tab.reload()
-  wait(300ms)
+  reload(tab)
   expect tab.name_of(css("#desert")) == left and text_of(tab, ".gauges") == water
   for _ in 0..4 { tab.press("z") }
   expect tab.name_of(css("#desert")) == start and tab.is_disabled("Undo")
@@ -66,8 +68,7 @@ test "a damaged walk is dropped with a notice, and costs no other walk and no be
   expect not tab.is_visible(dropped)
   tab.visit("/?desert=1")
   expect standing(tab) == "column 4, row 3 with 6"
-  tab.click("Map")
-  expect text_of(tab, ".total") == "3 of 60 stars"
+  expect stars_on_map(tab) == "3 of 60 stars"
 }
 
 test "two tabs in different deserts keep each other's walks" {
@@ -99,11 +100,7 @@ test "when the browser is full the player is told once, and the page still keeps
   tab.set_storage_full(true)
   walk(tab, "NN")
   expect tab.count(css(".toast"), showing: "This walk couldn't be saved") == 1
-  for name in ["1. First Light", "2. Out of Line"] {
-    tab.press("m")
-    tab.click(css(".name", text: name))
-  }
-
+  for name in ["1. First Light", "2. Out of Line"] { choose_on_map(tab, name) }
   expect standing(tab) == "column 1, row 2 with 10"
   tab.set_storage_full(false)
   walk(tab, "E")
@@ -111,31 +108,29 @@ test "when the browser is full the player is told once, and the page still keeps
   expect standing(tab) == "column 2, row 2 with 9"
 }
 
-const starter = "drawn-00000000000000t00o000000000r00000000000000"
-
 // The ways to open a desert that leave its name in the address as it was.
 table Way         | desert: Str {
   map_card        | "1"
-  unfinished_list | starter
-  play_it         | starter
+  unfinished_list | starter_drawing
+  play_it         | starter_drawing
   todays_desert   | "2027-03-01"
   back            | "1"
 }
 
 fn open_again(tab: BrowserTab, way: Way) {
-  if way == :back { return tab.back() }
-  tab.click("Map")
-  if way == :play_it {
-    tab.click(css("strong", text: "Draw your own"))
-    wait(200ms)
+  match way {
+    :map_card => choose_on_map(tab, "1. First Light")
+    :unfinished_list => {
+      tab.click("Map")
+      tab.click(css(".unfinished a"))
+    }
+    :play_it => {
+      go_to_easel(tab)
+      tab.click("Play it")
+    }
+    :todays_desert => choose_on_map(tab, "Today's desert")
+    :back => tab.back()
   }
-
-  tab.click(match way {
-    :play_it => "Play it"
-    :unfinished_list => css(".unfinished a")
-    :todays_desert => css("strong", text: "Today's desert")
-    else => css(".stop[aria-current]")
-  })
 }
 
 test "however the open desert is opened again, it shows what a reload would" {
@@ -146,15 +141,14 @@ test "however the open desert is opened again, it shows what a reload would" {
   walk(open_game("/?desert={way.desert}"), "NESW")
   expect text_of(tab, ".taken") == "0 steps taken"
   open_again(tab, way)
-  wait(300ms)
+  wait_for_search()
   shown = text_of(tab, ".gauges")
-  tab.reload()
-  wait(300ms)
+  reload(tab)
   expect shown == text_of(tab, ".gauges") and tab.is_enabled("Undo")
 }
 
 test "a drawing that has just been crossed is played again from its start" {
-  tab = open_game("/?desert={starter}")
+  tab = open_game("/?desert={starter_drawing}")
   walk(tab, "SEEEE")
   open_again(tab, :play_it)
   expect text_of(tab, ".gauges") == "8 sips left 0 steps taken" and tab.is_enabled("Redo")

@@ -1,12 +1,12 @@
-import test_tabs { BrowserTab, css, wait }
-import ./player { color_at, open_game, spot, text_of, walk }
+import test_tabs { BrowserTab, css }
+import ./player { color_at, open_game, spot, standing, text_of, wait_for_paint, walk }
 
 with test_tabs
 
 fn point_at(tab: BrowserTab, x: F64, y: F64) {
   (across, down) = spot(tab, x, y)
   tab.point_at(css("#desert"), across, down)
-  wait(200ms)
+  wait_for_paint()
 }
 
 fn click_at(tab: BrowserTab, x: F64, y: F64) {
@@ -15,20 +15,16 @@ fn click_at(tab: BrowserTab, x: F64, y: F64) {
   tab.pointer_up()
 }
 
-fn is_at(tab: BrowserTab, position: Str) -> Bool {
-  tab.name_of(css("#desert")).contains("You are at {position}.")
-}
-
 test "a click takes one step toward it, unless it's on the traveler" {
   tab = open_game()
   click_at(tab, 5.0, 1.0)
-  expect is_at(tab, "column 2, row 3")
+  expect standing(tab) == "column 2, row 3 with 8"
   click_at(tab, 1.0, 1.0)
   click_at(tab, 1.0, 1.0)
   tab.right_click(css("#desert"))
-  expect is_at(tab, "column 2, row 2")
+  expect standing(tab) == "column 2, row 2 with 7"
   tab.click("Step west")
-  expect is_at(tab, "column 1, row 2")
+  expect standing(tab) == "column 1, row 2 with 6"
 }
 
 test "a swipe takes one step, and one that's interrupted takes none" {
@@ -40,7 +36,7 @@ test "a swipe takes one step, and one that's interrupted takes none" {
   tab.finger_down(css("#desert"), 600.0, 200.0)
   tab.finger_move(css("#desert"), 630.0, 400.0)
   tab.finger_up()
-  expect is_at(tab, "column 1, row 4") and text_of(tab, ".canteen") == "8 sips left"
+  expect standing(tab) == "column 1, row 4 with 8"
 }
 
 test "pointing shows a pale arrow on a mirage that would move, and a gold bar on one that wouldn't" {

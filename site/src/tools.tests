@@ -1,5 +1,5 @@
-import test_tabs { css, wait }
-import ./player { open_game, text_of, walk }
+import test_tabs { css }
+import ./player { choose_on_map, open_game, text_of, wait_for_paint, walk }
 
 with test_tabs
 
@@ -35,8 +35,7 @@ test "the link that's copied names the open desert" {
 test "on the way to another desert, the link that's copied names that one" {
   set_time_limit(120s)
   tab = open_game()
-  tab.click("Map")
-  tab.click(css("strong", text: "Today's desert"))
+  choose_on_map(tab, "Today's desert")
   expect tab.is_visible("Crossing the dunes…")
   tab.click("Copy a link")
   expect tab.copied() is some(link) and link.ends_with("/?desert=2027-03-01")
@@ -53,7 +52,7 @@ test "turning the sound off is remembered" {
 test "the first lesson's pictures show the oasis before and after it retreats" {
   tab = open_game()
   tab.click("How to play")
-  wait(300ms)
+  wait_for_paint()
   for (child, has_oasis) in [("first", true), ("last", false)] {
     canvas = css("section:first-of-type .miniature:{child}-child canvas")
     box = tab.bounding_box(canvas)

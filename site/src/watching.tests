@@ -1,9 +1,15 @@
 import test_tabs { BrowserTab, TabStorageArea, css, wait }
-import ./player { color_at, open_game, spot, standing, text_of, walk }
+import ./player {
+  color_at, line_drawing, load, open_game, spot, standing, stars_on_map, text_on_map,
+  wait_for_paint, wait_for_search, walk,
+}
 
 with test_tabs
 
 const misfit = "That walk doesn't fit this desert."
+
+// A walk that's playing takes a step on each beat.
+const beat = 500ms
 
 fn all_that_is_stored(tab: BrowserTab) -> List<(Text, Text?)> {
   TabStorageArea.all.flat_map(area => {
@@ -22,14 +28,12 @@ test "a link's walk is watched from its start, and changes nothing of the watche
   expect standing(tab) == "column 1, row 4 with 12"
   expect not tab.is_visible("Hint") and not tab.is_visible("Step north")
   tab.click("Play")
-  wait(2800ms)
+  wait(beat * 5 + 300ms)
   expect tab.is_visible("Step 5 of 6")
-  wait(1s)
+  wait(beat * 2)
   expect tab.is_visible("Step 6 of 6") and standing(tab) == "column 5, row 2 with 6"
   expect tab.is_disabled("Play") and not tab.is_visible("Next desert")
-  tab.click("Map")
-  expect text_of(tab, ".total") == "0 of 60 stars" and text_of(tab, ".progress") == "1 step in"
-  tab.press("escape")
+  expect stars_on_map(tab) == "0 of 60 stars" and text_on_map(tab, ".progress") == "1 step in"
   tab.click("Copy a link")
   expect tab.copied() is some(link) and link.ends_with("/?desert=2")
   tab.click("Back to my walk")
@@ -41,9 +45,9 @@ test "Pause, Undo, Redo and Restart each stop a walk that's playing" {
   (button, step) = each(("Pause", 2), ("Undo", 1), ("Redo", 3), ("Restart", 0))
   tab = open_game("/?desert=2&walk=NNEEEE")
   tab.click("Play")
-  wait(1200ms)
+  wait(beat * 2 + 200ms)
   tab.click(button)
-  wait(1s)
+  wait(beat * 2)
   expect tab.is_visible("Step {step} of 6") and tab.is_enabled("Play")
   expect all_that_is_stored(tab).is_empty()
 }
@@ -54,12 +58,12 @@ test "a walk that was playing doesn't go on with the watcher's own steps, or whe
   tab.click("Restart")
   tab.visit("/?desert=2&walk=NNEEEE")
   tab.click("Play")
-  wait(700ms)
+  wait(beat + 200ms)
   tab.click("Back to my walk")
-  wait(1s)
+  wait(beat * 2)
   expect standing(tab) == "column 1, row 4 with 12" and tab.is_enabled("Redo")
   tab.back()
-  wait(1s)
+  wait(beat * 2)
   expect tab.is_visible("Step 0 of 6")
 }
 
@@ -68,7 +72,8 @@ test "a watcher gets no hint or forecast in the desert, and can't walk by clicki
   tab.press("h")
   (across, down) = spot(tab, 6.0, 2.0)
   tab.point_at(css("#desert"), across, down)
-  wait(500ms)
+  wait_for_search()
+  wait_for_paint()
   expect color_at(tab, 1.15, 2.15).r < 255 and color_at(tab, 3.42, 2.0).b < 240
   tab.pointer_down()
   tab.pointer_up()
@@ -84,11 +89,10 @@ test "a walk that doesn't fit says so, and the desert can be played" {
 }
 
 test "a walk can be watched in a desert that has to be searched for" {
-  drawing = "/?desert=drawn-00000000000000t00o00r000000000000000000000"
+  drawing = "/?desert={line_drawing}"
   tab = open_game("{drawing}&walk=EEEE")
   expect tab.is_visible("Step 0 of 4") and not tab.is_visible(misfit)
-  tab.visit("{drawing}&walk=EEE")
-  wait(300ms)
+  load(tab, "{drawing}&walk=EEE")
   expect tab.count(css(".toast"), showing: misfit) == 1 and tab.is_visible("Hint")
 }
 
@@ -145,9 +149,11 @@ test "a hint doesn't stay on show in a watched walk that has the very same steps
   tab = open_game()
   walk(tab, "EEEE")
   for key in ["r", "h"] { tab.press(key) }
-  wait(500ms)
+  wait_for_search()
+  wait_for_paint()
   expect color_at(tab, 1.15, 2.15).r == 255
   tab.click("Watch my best")
-  wait(500ms)
+  wait_for_search()
+  wait_for_paint()
   expect color_at(tab, 1.15, 2.15).r < 255
 }

@@ -1,5 +1,5 @@
-import test_tabs { BrowserTab, TestColor, wait }
-import ../player { color_at, open_game, walk }
+import test_tabs { BrowserTab, TestColor }
+import ../player { color_at, open_game, wait_to_settle, walk }
 import ../rules/grid { Area }
 
 with test_tabs
@@ -50,7 +50,7 @@ test "a palm, a well or a wall looks like a mirage until it's solid, and again i
   walk(tab, "W")
   expect looks_of(tab, sample) == "solid"
   for _ in 0..2 { tab.press("z") }
-  wait(1s)
+  wait_to_settle()
   expect looks_of(tab, sample) == "mirage"
 }
 
@@ -72,7 +72,7 @@ fn pools_in_the_dunes(tab: BrowserTab, in_view: Area) -> List<(Int, Int)> {
 test "a mirage that drifts east and south into the dunes is drawn on its own cell" {
   tab = open_drawing(["0000000", "0000000", "0t00000", "0000000", "0r0o000", "000r000"])
   walk(tab, "EEEEESSS")
-  wait(1s)
+  wait_to_settle()
   in_view = Area { ..drawing, right: 8, bottom: 7 }
   expect pools_in_the_dunes(tab, in_view) == [(8, 7)]
 }
@@ -80,7 +80,7 @@ test "a mirage that drifts east and south into the dunes is drawn on its own cel
 test "so is one that drifts west and north, and again as it's drawn back" {
   tab = open_drawing(["000r000", "000o0r0", "0000000", "00000t0", "0000000", "0000000"])
   walk(tab, "WWWWWNNN")
-  wait(1s)
+  wait_to_settle()
   in_view = Area { ..drawing, left: -2, top: -2 }
   expect pools_in_the_dunes(tab, in_view) == [(-2, -2)]
   walk(tab, "SE")
@@ -90,7 +90,7 @@ test "so is one that drifts west and north, and again as it's drawn back" {
 test "the cells are marked faintly out to a mirage in the dunes, and no further" {
   tab = open_drawing(["0000000", "0000000", "0t00000", "0000000", "0r0o000", "000r000"])
   walk(tab, "EEEEESSS")
-  wait(1s)
+  wait_to_settle()
   in_view = Area { ..drawing, right: 8, bottom: 7 }
   for (x, y) in [(7.5, 1.0), (8.5, 1.0), (8.0, 1.5), (1.0, 6.5), (1.5, 7.0)] {
     expect 30 < color_at(tab, x, y, in_view: in_view).a < 128
