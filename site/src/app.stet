@@ -1,7 +1,6 @@
 // Corner the Mirage: a puzzle in which everything distant retreats as you approach.
 import widgets/toasts
 import widgets/tooltips
-import ./bests
 import ./canteen { Canteen }
 import ./commands
 import ./easel
@@ -10,9 +9,10 @@ import ./graphics
 import ./panel { Panel }
 import ./presses
 import ./rules/words
+import ./saving/bests
+import ./saving/shelf
 import ./scenery { Scenery }
 import ./sheets { Sheets }
-import ./shelf
 import ./sounds
 import ./stage { Stage }
 import ./tools { Tools }

@@ -1,6 +1,5 @@
 // The map, from which any desert can be chosen.
 import storage
-import ./bests
 import ./beyond { Beyond }
 import ./game
 import ./miniature { Miniature }
@@ -9,7 +8,8 @@ import ./rules/journey { Hour, Level, levels }
 import ./rules/place { Place, Stop }
 import ./rules/unfinished { Unfinished }
 import ./rules/words
-import ./shelf
+import ./saving/bests
+import ./saving/shelf
 import ./stars { Stars }
 
 pub view Atlas(on.choose) {

@@ -3,11 +3,11 @@ import icons { Icon }
 import locale
 import router
 import time
-import ./bests
 import ./game
 import ./progress { Progress }
 import ./rules/place { Place, wild_count }
 import ./rules/unfinished { Unfinished, latest_off_the_journey }
+import ./saving/bests
 import ./sheets
 
 pub view Beyond(walks: [Unfinished], on.choose) {

@@ -1,8 +1,6 @@
 import test_tabs { BrowserTab, css, open_blank_tab }
 import time
-import ./player {
-  choose_on_map, line_drawing, load, open_game, stars_on_map, text_of, wait_for_search, walk,
-}
+import ./player { choose_on_map, load, open_game, stars_on_map, text_of, wait_for_search, walk }
 import ./rules/pins { pins }
 import ./rules/samples { scene_of }
 import ./rules/words
@@ -104,20 +102,4 @@ test "the map lists the five unfinished walks off the journey that were changed 
   tab.click("Restart")
   tab.click("Map")
   expect tab.texts(css(".unfinished a")) == listed([5, 4, 3, 2, 1])
-}
-
-test "a walk is listed as the latest even if the clock has been set back since the one before" {
-  set_time_limit(120s)
-  tab = open_game()
-  later = `"2030-01-01T00:00:00.000Z"`
-  tab.store(:local, "corner-the-mirage.latest-change", later)
-  text = `{"steps":["north"],"ahead":[],"changed_at":` + later + "}"
-  tab.store(:local, "corner-the-mirage.walk/2027-03-01", text)
-  tab.store(:local, "corner-the-mirage.walk/wild-4", "[nonsense")
-  load(tab, "/?desert={line_drawing}")
-  walk(tab, "EE")
-  tab.click("Map")
-  expect text_of(tab, ".unfinished a")
-    == "Drawn by a player 2 steps in | Desert of 2027-03-01 1 step in"
-  expect text_of(tab, ".beyond .progress") == "1 step in"
 }

@@ -1,7 +1,9 @@
 import test_tabs { BrowserTab, css }
 import ./player {
-  go_to_easel, open_game, reload, starter_drawing, text_of, wait_for_paint, wait_for_search, walk,
+  corner_of, go_to_easel, open_game, reload, setting_of, starter_drawing, text_of, wait_for_paint,
+  wait_for_search, walk,
 }
+import ./saving/samples { drawing_key, todays_area }
 
 with test_tabs
 
@@ -54,7 +56,7 @@ fn newest_offer() -> Text { css("[data-kind]:first-child button", text: "Bring i
 fn oldest_offer() -> Text { css("[data-kind]:last-child button", text: "Bring it back") }
 
 fn saved_drawing(tab: BrowserTab) -> Text {
-  tab.stored(:unsent, "corner-the-mirage.sketch") else panic("nothing has been drawn")
+  tab.stored(todays_area, drawing_key) else panic("nothing has been drawn")
 }
 
 test "however drawings are wiped and brought back, each can still be had" {
@@ -122,10 +124,6 @@ fn choose(tab: BrowserTab, setting: Str) {
   wait_for_search()
 }
 
-fn setting_of(tab: BrowserTab) -> Text { text_of(tab, "option:checked") }
-
-fn corner_of(tab: BrowserTab) -> Text? { tab.attribute("Column 1, row 1", "aria-description") }
-
 test "the author can fill the canteen, and play on that water" {
   tab = open_easel()
   expect tab.texts(css("option")) == ["Automatic"] + List.filled_by(30, i => "{i + 1}")
@@ -168,15 +166,6 @@ test "a number alone can be wiped and brought back, even the one that Automatic 
   expect setting_of(tab) == "Automatic" and tab.is_disabled("Start over")
   tab.click("Bring it back")
   expect setting_of(tab) == "8"
-}
-
-test "a drawing that was saved before it had a canteen is Automatic" {
-  tab = open_game()
-  tab.store(:local, "corner-the-mirage.sketch", `"r0000000000000t00o000000000r00000000000000"`)
-  tab.reload()
-  go_to_easel(tab)
-  expect corner_of(tab) == "Rock" and setting_of(tab) == "Automatic"
-  expect text_of(tab, ".finding") == "The shortest route is 5 steps, and the canteen will hold 8."
 }
 
 test "two tabs draw on the same pieces and canteen" {

@@ -2,7 +2,6 @@
 import browser
 import router
 import widgets/toasts
-import ./bests
 import ./errands
 import ./rules/cue { cue_for }
 import ./rules/grid { Direction }
@@ -10,7 +9,8 @@ import ./rules/journey { levels }
 import ./rules/place { Place }
 import ./rules/scene { Refusal }
 import ./rules/visit { Visit }
-import ./shelf
+import ./saving/bests
+import ./saving/shelf
 import ./sounds
 
 var visit = Visit.at(:journey(1)) else panic("every stop has a desert")

@@ -1,8 +1,8 @@
-import test_tabs { BrowserTab, TabStorageArea, css }
+import test_tabs { BrowserTab, css }
 import ./commands
 import ./player {
-  choose_on_map, line_drawing, load, open_game, press_arrows, row_seen, stars_on_map, text_of,
-  wait_for_outside_change, wait_for_paint, wait_to_settle, walk,
+  choose_on_map, line_drawing, load, open_game, press_arrows, row_seen, text_of, wait_for_paint,
+  wait_to_settle, walk,
 }
 
 with test_tabs
@@ -44,56 +44,6 @@ test "an arrival is scored against the shortest route, and the best is remembere
   walk(tab, "EWEWEEEE")
   expect text_of(tab, ".verdict") == "You took 8 steps. It can be done in 4. Your best is 4."
   expect tab.count(css(".lit")) == 1
-}
-
-test "two tabs add to one logbook, and the game reopens at the first desert that's left" {
-  (first, second) = (open_game("/?desert=1"), open_game("/?desert=2"))
-  walk(first, "EEE")
-  walk(second, "NNEEEE")
-  walk(first, "E")
-  second.visit("/")
-  expect text_of(second, ".titles h2") == "Two Stones 3 of 20"
-}
-
-test "a logbook that was saved before is read, and an arrival adds only its own desert's name" {
-  key = "corner-the-mirage.logbook"
-  tab = open_game()
-  tab.store(:local, key, `{"fewest_steps":{"1":6,"wild-3":11}}`)
-  tab.visit("/")
-  expect tab.address() == "/?desert=2"
-  walk(tab, "NNEEE")
-  load(tab, "/?desert={line_drawing}")
-  walk(tab, "EEEE")
-  counts = `"fewest_steps":{"1":6,"wild-3":11,"` + line_drawing + `":4}`
-  expect tab.stored(:unsent, key) == `{` + counts + `,"routes":{"` + line_drawing + `":"EEEE"}}`
-}
-
-test "arriving by Redo counts" {
-  tab = open_game()
-  walk(tab, "EEEE")
-  tab.click("Undo")
-  tab.store(:unsent, "corner-the-mirage.logbook", none, is_heard: false)
-  tab.reload()
-  tab.press("y")
-  expect stars_on_map(tab) == "3 of 60 stars"
-}
-
-test "a best survives another tab's save that crossed with its own" {
-  tab = open_game()
-  walk(tab, "EEEE")
-  tab.store(:unsent, "corner-the-mirage.logbook", `{"fewest_steps":{"2":6}}`)
-  wait_for_outside_change()
-  tab.reload()
-  expect stars_on_map(tab) == "6 of 60 stars"
-}
-
-test "the game can be played when what was saved is damaged, and nothing more can be" {
-  tab = open_game()
-  tab.store(each(TabStorageArea.unsent, :local), "corner-the-mirage.logbook", "[nonsense")
-  tab.set_storage_full(true)
-  tab.visit("/")
-  walk(tab, "EEEE")
-  expect tab.is_visible("Water, at last") and tab.is_visible("Next desert")
 }
 
 test "the journey leads on into the wilds, and going Back calls off the search" {

@@ -72,20 +72,3 @@ test "a link leads nowhere if its ending is wrong, or its number is too small" {
   tab = open_game("/?desert={line_drawing}{ending}")
   expect tab.is_visible("That link doesn't lead to a desert.") and tab.address() == "/?desert=1"
 }
-
-// This is what the page wrote before drawings had numbers.
-test "an old link keeps its water, best and kept walk, whatever is done under a number" {
-  tab = open_game()
-  logbook = `{"fewest_steps":{"` + line_drawing + `":6},"routes":{"` + line_drawing + `":"NSEEEE"}}`
-  tab.store(:local, "corner-the-mirage.logbook", logbook)
-  kept = `{"steps":["north","south"],"ahead":[],"changed_at":"2027-03-01T09:00:00.506252Z"}`
-  tab.store(:local, "corner-the-mirage.walk/{line_drawing}", kept)
-  load(tab, "/?desert={line_drawing}-7")
-  walk(tab, "EEEE")
-  expect tab.is_visible("Water, at last")
-  load(tab, "/?desert={line_drawing}")
-  expect standing(tab) == "column 1, row 3 with 5" and text_of(tab, ".taken") == "2 steps taken"
-  tab.click("Watch my best")
-  expect tab.address() == "/?desert={line_drawing}&walk=NSEEEE"
-  expect tab.is_visible("Step 0 of 6") and text_of(tab, ".canteen") == "7 sips left"
-}

@@ -1,10 +1,10 @@
 // The panel under the desert, with its words and its buttons.
 import icons { Icon }
-import ./bests
 import ./game
 import ./pad { Pad }
 import ./rules/logbook { stars_for }
 import ./rules/words
+import ./saving/bests
 import ./scout
 import ./sharing
 import ./sheets

@@ -107,3 +107,16 @@ pub fn standing(tab: BrowserTab) -> Text {
   (_, some(rest)) = tab.name_of(css("#desert")).cut_text("You are at ") else panic("nobody's there")
   "{rest.cut('.').0} with {text_of(tab, ".canteen strong")}"
 }
+
+// The easel's Canteen, and the piece at its top left.
+pub fn setting_of(tab: BrowserTab) -> Text { text_of(tab, "option:checked") }
+pub fn corner_of(tab: BrowserTab) -> Text? { tab.attribute("Column 1, row 1", "aria-description") }
+
+// What a reload shows: the page's walk, the map's stars and marks, and the easel's finding.
+pub fn all_that_shows(tab: BrowserTab) -> List<Text> {
+  reload(tab)
+  var seen: List<Text> = [tab.screen(), text_on_map(tab, ".total, .progress")]
+  go_to_easel(tab)
+  seen.push(text_of(tab, ".finding"))
+  seen
+}

@@ -124,27 +124,6 @@ test "the latest walk is the one that's copied and kept, and the first of the be
   expect standing(tab) == "column 2, row 4 with 11"
 }
 
-test "a best from before steps were kept can be watched once it's been equaled" {
-  set_time_limit(120s)
-  tab = open_game("/?desert=2")
-  tab.store(:local, "corner-the-mirage.logbook", `{"fewest_steps":{"2":6}}`)
-  tab.reload()
-  for letters in ["", "SNNNEEEE"] {
-    walk(tab, letters)
-    expect not tab.is_visible("Watch my best")
-    tab.click("Map")
-    expect tab.count(css(".stop[aria-current] .lit")) == 3
-    tab.press("escape")
-  }
-
-  tab.click("Restart")
-  walk(tab, "NENEEE")
-  tab.click("Watch my best")
-  expect tab.is_visible("Step 0 of 6") and tab.address() == "/?desert=2&walk=NENEEE"
-  tab.click("Back to my walk")
-  expect standing(tab) == "column 1, row 4 with 12" and tab.is_enabled("Redo")
-}
-
 test "a hint doesn't stay on show in a watched walk that has the very same steps" {
   tab = open_game()
   walk(tab, "EEEE")

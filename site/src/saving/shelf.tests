@@ -1,12 +1,10 @@
-import test_tabs { BrowserTab, TabStorageArea, css }
-import ./player {
-  choose_on_map, go_to_easel, line_drawing, open_game, reload, standing, stars_on_map,
-  starter_drawing, text_of, wait_for_search, walk,
+import test_tabs { BrowserTab, css }
+import ../player {
+  choose_on_map, go_to_easel, line_drawing, open_game, reload, standing, starter_drawing, text_of,
+  wait_for_search, walk,
 }
 
 with test_tabs
-
-const dropped = "The walk that was kept here was damaged, and has been dropped."
 
 test "a walk resumes where it was left, with its steps behind and ahead" {
   tab = open_game("/?desert=11")
@@ -51,24 +49,6 @@ test "a dry walk resumes dry, and one that arrived resumes at its start" {
   expect standing(tab) == "column 1, row 3 with 9"
   for _ in 0..4 { tab.press("y") }
   expect tab.is_visible("Water, at last")
-}
-
-test "a damaged walk is dropped with a notice, and costs no other walk and no best" {
-  set_time_limit(120s)
-  (steps, ahead) = each((`["up"]`, "[]"), (`["west"]`, "[]"), (`["east"]`, `["south","south"]`))
-  tab = open_game()
-  walk(tab, "EEEE")
-  tab.click("Undo")
-  text = `{"steps":` + steps + `,"ahead":` + ahead + `,"changed_at":"2027-01-09T00:00:00.000Z"}`
-  tab.store(each(TabStorageArea.unsent, :local), "corner-the-mirage.walk/2", text)
-  tab.visit("/?desert=2")
-  expect tab.is_visible(dropped) and standing(tab) == "column 1, row 4 with 12"
-  expect tab.is_disabled("Redo")
-  tab.reload()
-  expect not tab.is_visible(dropped)
-  tab.visit("/?desert=1")
-  expect standing(tab) == "column 4, row 3 with 6"
-  expect stars_on_map(tab) == "3 of 60 stars"
 }
 
 test "two tabs in different deserts keep each other's walks" {

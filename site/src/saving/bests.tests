@@ -1,7 +1,12 @@
 import json
 import test_tabs { BrowserTab, css, wait }
-import ./player { choose_on_map, open_game, press_arrows, stars_on_map, wait_to_settle, walk }
-import ./rules/journey { levels }
+import ../player {
+  choose_on_map, open_game, press_arrows, stars_on_map, text_of, wait_for_outside_change,
+  wait_to_settle, walk,
+}
+import ../rules/journey { levels }
+import ../rules/logbook { Logbook }
+import ./samples { logbook_key, todays_area }
 
 with test_tabs
 
@@ -11,6 +16,34 @@ fn wait_for_notice() { wait(100ms) }
 
 // It's the only notice that has a button, and so a key to reach it.
 fn dismiss_warning(tab: BrowserTab) { tab.click(css("[data-kind]:has(kbd) [aria-label=Dismiss]")) }
+
+test "two tabs add to one logbook, and the game reopens at the first desert that's left" {
+  (first, second) = (open_game("/?desert=1"), open_game("/?desert=2"))
+  walk(first, "EEE")
+  walk(second, "NNEEEE")
+  walk(first, "E")
+  second.visit("/")
+  expect text_of(second, ".titles h2") == "Two Stones 3 of 20"
+}
+
+test "arriving by Redo counts" {
+  tab = open_game()
+  walk(tab, "EEEE")
+  tab.click("Undo")
+  tab.store(todays_area, logbook_key, none, is_heard: false)
+  tab.reload()
+  tab.press("y")
+  expect stars_on_map(tab) == "3 of 60 stars"
+}
+
+test "a best survives another tab's save that crossed with its own" {
+  tab = open_game()
+  walk(tab, "EEEE")
+  tab.store(todays_area, logbook_key, `{"fewest_steps":{"2":6}}`)
+  wait_for_outside_change()
+  tab.reload()
+  expect stars_on_map(tab) == "6 of 60 stars"
+}
 
 test "once there's room, a tab saves the bests that it couldn't, and keeps another tab's" {
   set_time_limit(120s)
@@ -39,7 +72,7 @@ test "once there's room, a tab saves the bests that it couldn't, and keeps anoth
 data Player { tab: BrowserTab, next: Int, crossed: List<Int> = [] }
 
 fn is_saved(tab: BrowserTab, stop: Int) -> Bool {
-  text = tab.stored(:unsent, key) else return false
+  text = tab.stored(todays_area, logbook_key) else return false
   json.decode<Logbook>(text).stars_at(stop) == 3
 }
 
@@ -98,10 +131,11 @@ test "there's one warning, which stays until the bests have been saved" {
 test "an unreadable logbook is set aside whole" {
   damaged = `{"fewest_steps":{"1":4,"2":"x"}}`
   tab = open_game()
-  tab.store(:unsent, key, damaged)
+  tab.store(todays_area, logbook_key, damaged)
   tab.visit("/?desert=2")
   walk(tab, "NNEEEE")
-  expect stars_on_map(tab) == "3 of 60 stars" and tab.stored(:unsent, "{key}.unread") == damaged
+  expect stars_on_map(tab) == "3 of 60 stars"
+    and tab.stored(todays_area, "{logbook_key}.unread") == damaged
 }
 
 test "a best that was saved before is saved again, if room was made by clearing the storage" {
@@ -110,7 +144,7 @@ test "a best that was saved before is saved again, if room was made by clearing 
   tab.visit("/?desert=2")
   tab.set_storage_full(true)
   walk(tab, "NNEEEE")
-  tab.store(:unsent, key, none)
+  tab.store(todays_area, logbook_key, none)
   tab.set_storage_full(false)
   tab.click("Next desert")
   walk(tab, "NNNSWWWW")

@@ -3,10 +3,10 @@
 import json
 import storage
 import widgets/toasts
-import ./rules/kept { KeptWalk }
-import ./rules/place { Place }
-import ./rules/unfinished { Unfinished }
-import ./rules/visit { Visit }
+import ../rules/kept { KeptWalk }
+import ../rules/place { Place }
+import ../rules/unfinished { Unfinished }
+import ../rules/visit { Visit }
 
 pub const prefix = "corner-the-mirage.walk/"
 

@@ -2,9 +2,9 @@
 import json
 import storage
 import widgets/toasts
-import ./rules/logbook { Logbook }
-import ./rules/place { Place }
-import ./rules/visit { Visit }
+import ../rules/logbook { Logbook }
+import ../rules/place { Place }
+import ../rules/visit { Visit }
 
 const key = "corner-the-mirage.logbook"
 
