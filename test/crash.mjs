@@ -45,3 +45,16 @@ await inBrowser('after a crash, the game reopens at the first desert that is lef
   const tab = await browser.open('/')
   await tab.shows('.titles small', '7 of 20')
 })
+
+await inBrowser('a walk that has come back from one crash outlasts the next', async browser => {
+  for (const taken of [0, 2]) {
+    const tab = await browser.open('/?desert=18')
+    await tab.shows('.taken, .canteen', `${24 - taken} sips left | ${taken} steps taken`)
+    await tab.walk('EE')
+    await sleep(5000)
+    await browser.kill()
+  }
+
+  const tab = await browser.open('/?desert=18')
+  await tab.shows('.taken, .canteen', '20 sips left | 4 steps taken')
+})

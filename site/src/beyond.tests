@@ -103,3 +103,15 @@ test "the map lists the five unfinished walks off the journey that were changed 
   tab.click("Map")
   expect tab.texts(css(".unfinished a")) == listed([5, 4, 3, 2, 1])
 }
+
+test "a day's desert leads on into the wilds, and earns none of the journey's stars" {
+  set_time_limit(120s)
+  tab = open_game("/?desert=2027-01-09")
+  walk(tab, "EEEESSWWSEE")
+  expect text_of(tab, ".canteen") == "3 sips left"
+  expect text_of(tab, ".verdict") == "You took 11 steps. There's no shorter way."
+  tab.click("Next desert")
+  wait_for_search()
+  expect text_of(tab, ".titles small") == "Uncharted no. 270130"
+  expect stars_on_map(tab) == "0 of 60 stars"
+}

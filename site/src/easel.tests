@@ -1,4 +1,4 @@
-import test_tabs { BrowserTab, css }
+import test_tabs { BrowserTab, css, wait }
 import ./player {
   corner_of, go_to_easel, open_game, reload, setting_of, starter_drawing, text_of, wait_for_paint,
   wait_for_search, walk,
@@ -206,4 +206,32 @@ test "on a phone, the canteen and the buttons share a row that's on the screen" 
   (field, button) = (tab.bounding_box("Canteen"), tab.bounding_box("Play it"))
   expect field.y == button.y and field.y + field.height <= 640.0
   expect not tab.overflows_horizontally(css("dialog"))
+}
+
+test "a thirteenth thing is refused, and a wiped drawing is offered back for ten seconds" {
+  set_time_limit(120s)
+  tab = open_easel()
+  tab.set_frame_rate(1)
+  for column in 1..=7 { tab.click("Column {column}, row 1") }
+  for column in 1..=4 { tab.click("Column {column}, row 6") }
+  expect text_of(tab, ".finding") == "A desert has room for only 12 things."
+  expect tab.attribute("Column 3, row 6", "aria-description") == "Rock"
+  expect tab.attribute("Column 4, row 6", "aria-description") == "Bare ground"
+  tab.click("Start over")
+  tab.hover("Rock")
+  wait(8s)
+  expect tab.is_visible("Bring it back")
+  wait(4s)
+  expect not tab.is_visible("Bring it back")
+}
+
+test "those ten seconds don't run out while the pointer is on the notice" {
+  tab = open_easel()
+  tab.set_frame_rate(1)
+  put(tab, "Palm", "Column 1, row 1")
+  tab.click("Start over")
+  tab.hover("Bring it back")
+  wait(12s)
+  tab.click("Bring it back")
+  expect corner_of(tab) == "Palm"
 }

@@ -112,3 +112,15 @@ test "the whole journey can be played from the keyboard, for every star" {
   tab.visit("/")
   expect text_of(tab, ".titles h2") == "The Last Oasis 20 of 20"
 }
+
+test "the README's example runs as it's shown" {
+  tab = open_game("/?desert=2")
+  expect text_of(tab, ".titles h2, .canteen") == "Out of Line 2 of 20 | 12 sips left"
+  walk(tab, "NN")
+  expect text_of(tab, ".report") == "You step north, and so does every mirage."
+  walk(tab, "EEE")
+  expect text_of(tab, ".report") == "You step east, but the oasis can't."
+  walk(tab, "E")
+  expect tab.is_visible("Water, at last") and tab.name_of(css(".panel .stars")) == "3 of 3 stars"
+  expect text_of(tab, ".verdict") == "You took 6 steps. There's no shorter way."
+}

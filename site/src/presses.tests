@@ -201,3 +201,25 @@ test "Next desert counts each time, however quickly the desert between is crosse
 
   expect tab.address() == "/?desert=3"
 }
+
+test "both halves of a double click on Undo or Redo count" {
+  tab = open_game("/?desert=18")
+  walk(tab, "EEEE")
+  tab.double_click("Undo")
+  expect text_of(tab, ".gauges") == "22 sips left 2 steps taken"
+  tab.double_click("Redo")
+  expect text_of(tab, ".gauges") == "20 sips left 4 steps taken"
+  tab.press("ctrl+z")
+  expect text_of(tab, ".gauges") == "21 sips left 3 steps taken"
+}
+
+// A finger's mousedown comes just after it's lifted, so that pause says nothing about the tap.
+test "a later tap counts on a button that a dialog had covered" {
+  tab = open_game("/?desert=18")
+  (x, y) = middle_of(tab, "Step east")
+  tab.press("?")
+  press_at(tab, :finger, x, y)
+  wait_to_settle()
+  press_at(tab, :finger, x, y)
+  expect text_of(tab, ".taken") == "1 step taken"
+}

@@ -1,7 +1,7 @@
 import test_tabs { BrowserTab, TabStorageArea, css, wait }
 import ./player {
-  color_at, line_drawing, load, open_game, spot, standing, stars_on_map, text_on_map,
-  wait_for_paint, wait_for_search, walk,
+  choose_on_map, color_at, line_drawing, load, open_game, spot, standing, stars_on_map, text_of,
+  text_on_map, wait_for_paint, wait_for_search, walk,
 }
 
 with test_tabs
@@ -135,4 +135,19 @@ test "a hint doesn't stay on show in a watched walk that has the very same steps
   wait_for_search()
   wait_for_paint()
   expect color_at(tab, 1.15, 2.15).r < 255
+}
+
+test "choosing a desert on the map ends a walk that's playing there, and resumes the kept one" {
+  set_time_limit(120s)
+  tab = open_game("/?desert=2")
+  walk(tab, "NN")
+  load(tab, "/?desert=2&walk=NNEEEE")
+  tab.click("Play")
+  choose_on_map(tab, "2. Out of Line")
+  expect tab.address() == "/?desert=2"
+  wait(beat * 4)
+  expect text_of(tab, ".gauges") == "10 sips left 2 steps taken" and tab.is_disabled("Redo")
+  walk(tab, "EEEE")
+  choose_on_map(tab, "2. Out of Line")
+  expect text_of(tab, ".gauges") == "12 sips left 0 steps taken" and tab.is_enabled("Redo")
 }

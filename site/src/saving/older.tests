@@ -1,8 +1,8 @@
 // What older versions of the page saved still opens.
 import test_tabs { css }
 import ../player {
-  all_that_shows, corner_of, go_to_easel, line_drawing, load, open_game, setting_of, standing,
-  stars_on_map, text_of, walk,
+  all_that_shows, corner_of, go_to_easel, line_drawing, load, open_game, reload, setting_of,
+  standing, stars_on_map, text_of, text_on_map, walk,
 }
 import ./samples {
   drawing_key, in_the_future, in_the_past, kept_walk, logbook_key, older_area, stamp_key,
@@ -10,6 +10,8 @@ import ./samples {
 }
 
 with test_tabs
+
+const dropped = "The walk that was kept here was damaged, and has been dropped."
 
 test "all that an older page saved is still there, and can be added to" {
   tab = open_game()
@@ -97,9 +99,53 @@ test "an old link keeps its water, best and kept walk, whatever is done under a 
   expect tab.is_visible("Step 0 of 6") and text_of(tab, ".canteen") == "7 sips left"
 }
 
-// The tests below hold whichever version made the save.
+test "an older walk and drawing don't come back once they've been started over" {
+  tab = open_game()
+  tab.store(older_area, walk_key("18"), kept_walk(`["east","east"]`))
+  tab.store(older_area, drawing_key, `"p0000000000000t00o000000000r00000000000000-12"`)
+  load(tab, "/?desert=18")
+  tab.click("Restart")
+  go_to_easel(tab)
+  tab.click("Start over")
+  reload(tab)
+  expect text_of(tab, ".gauges") == "24 sips left 0 steps taken" and tab.is_enabled("Redo")
+  expect text_on_map(tab, ".total, .progress") == "0 of 60 stars"
+  go_to_easel(tab)
+  expect corner_of(tab) == "Bare ground" and setting_of(tab) == "Automatic"
+}
 
-const dropped = "The walk that was kept here was damaged, and has been dropped."
+test "an older best takes the place of a longer one, but not of an equal one" {
+  set_time_limit(120s)
+  tab = open_game("/?desert=1")
+  walk(tab, "NSEEEE")
+  tab.click("Next desert")
+  walk(tab, "NNEEEE")
+  older_bests = `{"fewest_steps":{"1":4,"2":6},"routes":{"1":"EEEE","2":"ENNEEE"}}`
+  tab.store(older_area, logbook_key, older_bests)
+  for (stop, best) in [(1, "EEEE"), (2, "NNEEEE")] {
+    load(tab, "/?desert={stop}")
+    tab.click("Watch my best")
+    expect tab.address() == "/?desert={stop}&walk={best}"
+  }
+
+  expect stars_on_map(tab) == "6 of 60 stars"
+}
+
+test "an older drawing stands in for a damaged one, but an older walk is dropped with it" {
+  tab = open_game()
+  tab.store(older_area, walk_key("18"), kept_walk(`["east","east"]`))
+  tab.store(todays_area, walk_key("18"), "[nonsense")
+  tab.store(older_area, drawing_key, `"p0000000000000t00o000000000r00000000000000"`)
+  tab.store(todays_area, drawing_key, `"nonsense"`)
+  load(tab, "/?desert=18")
+  expect tab.is_visible(dropped)
+  reload(tab)
+  expect text_of(tab, ".taken") == "0 steps taken"
+  go_to_easel(tab)
+  expect corner_of(tab) == "Palm"
+}
+
+// The tests below hold whichever version made the save.
 
 test "the game can be played when what was saved is damaged, and nothing more can be" {
   tab = open_game()

@@ -1,7 +1,7 @@
 import test_tabs { BrowserTab, css }
 import ../player {
-  choose_on_map, go_to_easel, line_drawing, open_game, reload, standing, starter_drawing, text_of,
-  wait_for_search, walk,
+  choose_on_map, go_to_easel, line_drawing, load, open_game, reload, standing, starter_drawing,
+  text_of, wait_for_search, walk,
 }
 
 with test_tabs
@@ -144,4 +144,15 @@ test "a walk that couldn't be saved gives way to a later one that could" {
   expect text_of(tab, ".progress") == "3 steps in"
   tab.click(css(".stop[aria-current]"))
   expect text_of(tab, ".taken") == "3 steps taken"
+}
+
+test "a walk that couldn't be saved isn't tried again just because there's room" {
+  tab = open_game("/?desert=2")
+  tab.set_storage_full(true)
+  walk(tab, "NN")
+  tab.set_storage_full(false)
+  choose_on_map(tab, "1. First Light")
+  walk(tab, "E")
+  load(tab, "/?desert=2")
+  expect text_of(tab, ".taken") == "0 steps taken"
 }
