@@ -17,8 +17,8 @@ import ./sounds
 import ./stage { Stage }
 import ./tools { Tools }
 
-// No handler can write to the browser's storage except through these, so a best walk is only ever
-// saved by recording a visit.
+// No handler can write to the browser's storage except through these. So the logbook is saved only
+// by bests.stet, when it records an arrival or tries again, and a watched walk is never kept.
 claim never uses Storage.set except [bests.save, shelf.keep, shelf.drop, easel.keep, sounds.toggle]
 
 view Page() {

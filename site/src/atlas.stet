@@ -1,5 +1,4 @@
 // The map, from which any desert can be chosen.
-import storage
 import ./beyond { Beyond }
 import ./game
 import ./miniature { Miniature }
@@ -8,15 +7,15 @@ import ./rules/journey { Hour, Level, levels }
 import ./rules/place { Place, Stop }
 import ./rules/unfinished { Unfinished }
 import ./rules/words
-import ./saving/bests
+import ./saving/saves
 import ./saving/shelf
 import ./stars { Stars }
 
 pub view Atlas(on.choose) {
   var walks = shelf.unfinished()
-  live other_tabs = storage.watch(shelf.prefix, on.outside_change: @walks = shelf.unfinished())
+  live other_tabs = saves.watch_walks(on.outside_change: @walks = shelf.unfinished())
 
-  <p class="total">{words.tally(bests.logbook)}</p>
+  <p class="total">{words.tally(saves.logbook)}</p>
   <Beyond walks={@walks} on.choose={on.choose()}/>
   for hour in Hour.all {
     <section>
@@ -43,7 +42,7 @@ view Card(stop: Stop, level: Level, walks: [Unfinished], on.choose) {
     <Miniature scene={level.desert.start} hour={level.hour}/>
     <span class="name">"{stop}. {level.title}"</span>
     <span class="marks">
-      <Stars count={bests.logbook.stars_at(stop)}/>
+      <Stars count={saves.logbook.stars_at(stop)}/>
       <Progress place={:journey(stop)} walks={walks}/>
     </span>
   </a>

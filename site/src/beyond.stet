@@ -7,7 +7,7 @@ import ./game
 import ./progress { Progress }
 import ./rules/place { Place, wild_count }
 import ./rules/unfinished { Unfinished, latest_off_the_journey }
-import ./saving/bests
+import ./saving/saves
 import ./sheets
 
 pub view Beyond(walks: [Unfinished], on.choose) {
@@ -24,7 +24,7 @@ pub view Beyond(walks: [Unfinished], on.choose) {
       <Icon name={icons.sun}/>
       <strong>"Today's desert"</strong>
       <small>
-        match bests.logbook.best(@today) {
+        match saves.logbook.best(@today) {
           some(steps) => "Crossed in {steps} steps"
           none => "The same one for everybody"
         }

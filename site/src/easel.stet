@@ -1,6 +1,5 @@
 // Where a player draws a desert of their own. It can be played once a route has been found.
 import icons { Icon }
-import storage
 import widgets/toasts
 import ./board { Board }
 import ./errands
@@ -9,17 +8,11 @@ import ./rules/grid { Cell }
 import ./rules/place { Place }
 import ./rules/sketch { Objection, Piece, Sips, Sketch, most_water }
 import ./rules/words
+import ./saving/saves
 
-const sketch_key = "corner-the-mirage.sketch"
+live sketch = saves.drawing else Sketch.starter()
 
-live saved = storage.slot(sketch_key, "", area: :unsent)
-
-// What older versions of the page saved. It's only ever read.
-live older = storage.slot(sketch_key, "")
-
-live sketch = Sketch.read(@saved.value) else Sketch.read(@older.value) else Sketch.starter()
-
-fn keep(drawing: Sketch) { @saved.set(drawing.code()) }
+fn keep(drawing: Sketch) { saves.write_drawing(drawing) }
 
 // Each drawing that leaves the board is offered back, even one that made way for another.
 action start_over() {

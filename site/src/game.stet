@@ -10,6 +10,8 @@ import ./rules/place { Place }
 import ./rules/scene { Refusal }
 import ./rules/visit { Visit }
 import ./saving/bests
+import ./saving/recovery
+import ./saving/saves
 import ./saving/shelf
 import ./sounds
 
@@ -18,7 +20,7 @@ pub live place = @visit.place
 pub live level = @visit.level
 pub live walk = @visit.walk
 pub live is_watching = @visit.is_watched
-pub live best_route = bests.logbook.best_route(@visit)
+pub live best_route = saves.logbook.best_route(@visit)
 
 // Whether a watched walk is going on by itself.
 pub var is_playing = false
@@ -52,7 +54,7 @@ task follow_history {
 // The address says which desert is open and which walk is watched, so links, bookmarks and Back all
 // work.
 task follow_address {
-  restart on router.query("desert"), router.query("walk"), @reopenings, shelf.has_recovered
+  restart on router.query("desert"), router.query("walk"), @reopenings, recovery.has_recovered
 
   @is_playing = false
   name = router.query("desert") else return go_to_bookmark()
@@ -76,14 +78,14 @@ fn turn_back() {
 }
 
 fn go_to_bookmark() {
-  first_gap = bests.bookmark()
+  first_gap = bests.all_known().bookmark()
   @bookmark = first_gap
   router.replace(first_gap.link())
 }
 
 // The bookmark was placed without the bests that a crash had taken.
 task move_bookmark {
-  run while shelf.has_recovered
+  run while recovery.has_recovered
 
   if @bookmark == @place and not @is_watching and not @is_traveling { go_to_bookmark() }
 }

@@ -4,7 +4,7 @@ import ./game
 import ./pad { Pad }
 import ./rules/logbook { stars_for }
 import ./rules/words
-import ./saving/bests
+import ./saving/saves
 import ./scout
 import ./sharing
 import ./sheets
@@ -81,9 +81,9 @@ view Arrived() {
     </span>
     <Stars count={stars_for(game.walk.steps.size, game.walk.desert)}/>
   </h2>
-  <p class="verdict">{words.verdict(game.walk, bests.logbook.best(game.place))}</p>
+  <p class="verdict">{words.verdict(game.walk, saves.logbook.best(game.place))}</p>
   if game.is_last_stop {
-    <p class="tally">"You have {words.tally(bests.logbook)}, and the wilds go on for ever."</p>
+    <p class="tally">"You have {words.tally(saves.logbook)}, and the wilds go on for ever."</p>
   }
 }
 

@@ -1,12 +1,11 @@
 // The game's sounds, which are all a few plucked notes.
 import browser
-import storage
 import ./rules/cue { Cue }
+import ./saving/saves
 
-live setting = storage.slot("corner-the-mirage.is-muted", false)
-pub live is_muted = @setting.value
+pub live is_muted = saves.is_muted
 
-pub fn toggle() { @setting.set(not @is_muted) }
+pub fn toggle() { saves.write_muting(not @is_muted) }
 
 // A browser allows sound only after a click or a key press, so this is made for the first note.
 var audio: AudioContext? = none

@@ -1,51 +1,32 @@
-// Keeps the logbook in the browser.
-import json
-import storage
+// Saves each new best, and holds on to those that the browser won't take.
 import widgets/toasts
 import ../rules/logbook { Logbook }
-import ../rules/place { Place }
 import ../rules/visit { Visit }
-
-const key = "corner-the-mirage.logbook"
-
-live saved = storage.slot(key, Logbook(), area: :unsent, shows_notice: false)
-
-// What older versions of the page saved. It's only ever read.
-live older = storage.slot(key, Logbook())
-
-pub live logbook = @saved.value.joined(@older.value)
+import ./saves
 
 // The bests that this tab has made, whether or not they could be saved.
-var made = Logbook()
+var made_here = Logbook()
 
 // A browser has no lock, so of two tabs that save at once, the one that lost has to save again.
-live other_tabs = storage.watch(key, on.outside_change: save_again())
+live other_tabs = saves.watch_logbook(on.outside_change: save_again())
 
-// After a crash, the page may hear that the walks are back before it hears that the logbook is.
-pub fn bookmark() -> Place { newest().bookmark() }
-
-// This reads the storage itself, since a slot whose save has failed stops following other tabs.
-fn stored() -> Logbook {
-  json.try_decode<Logbook>(Storage.get(:unsent, key) else "") else Logbook()
-}
-
-fn newest() -> Logbook { stored().joined(@logbook).joined(@made) }
+// Every best that there is, at this instant. A handler goes by this, and a view by `saves.logbook`.
+pub fn all_known() -> Logbook { saves.reread_logbook().joined(@made_here) }
 
 pub fn record(visit: Visit) {
   if not visit.is_won() { return }
-  var updated = newest()
+  var updated = all_known()
   updated.record(visit)
-  @made.record(visit)
+  @made_here.record(visit)
   save(updated)
 }
 
 fn save_again() {
-  if @made != Logbook() { save(newest()) }
+  if @made_here != Logbook() { save(all_known()) }
 }
 
 fn save(updated: Logbook) {
-  if @saved.has_failed or updated != stored() { @saved.set(updated) }
-  if @saved.has_failed { warn() } else { warn.stop() }
+  if saves.write_logbook(updated) { warn.stop() } else { warn() }
 }
 
 action warn() {
