@@ -1,8 +1,5 @@
-// The game in progress.
-import browser
+// The game in progress: stepping, undoing and playing. address.stet says which desert it's in.
 import router
-import widgets/toasts
-import ./errands
 import ./rules/cue { cue_for }
 import ./rules/grid { Direction }
 import ./rules/journey { levels }
@@ -10,12 +7,11 @@ import ./rules/place { Place }
 import ./rules/scene { Refusal }
 import ./rules/visit { Visit }
 import ./saving/bests
-import ./saving/recovery
 import ./saving/saves
 import ./saving/shelf
 import ./sounds
 
-var visit = Visit.at(:journey(1)) else panic("every stop has a desert")
+pub var visit = Visit.at(:journey(1)) else panic("every stop has a desert")
 pub live place = @visit.place
 pub live level = @visit.level
 pub live walk = @visit.walk
@@ -28,81 +24,15 @@ pub var is_playing = false
 // Why the player's last step was refused, if it was.
 pub var refusal: Refusal? = none
 
-// Whether the address names a desert that's still being searched for.
+// Whether the address names a desert that's still being searched for. Meanwhile, nothing moves.
 pub live is_traveling = router.query("desert") is some(name) and Place.named(name) != @place
 
 pub live is_last_stop = @place == :journey(levels.size)
 pub live outcome = @walk.now().outcome()
 
-// The desert that was chosen for the player, when the address led to none.
-var bookmark: Place? = none
-
-var reopenings = 0
-
-// Opening a desert resumes its kept walk, even if the address already names that desert.
-pub fn reopen() { @reopenings += 1 }
-
-// Back and Forward may wake a page that the browser has cached, with its vars as they were left.
-task follow_history {
-  window.on_pageshow(event => if event.persisted { reopen() })
-  loop {
-    await Window.wait_for(["popstate"])
-    reopen()
-  }
-}
-
-// The address says which desert is open and which walk is watched, so links, bookmarks and Back all
-// work.
-task follow_address {
-  restart on router.query("desert"), router.query("walk"), @reopenings, recovery.has_recovered
-
-  @is_playing = false
-  name = router.query("desert") else return go_to_bookmark()
-  wanted = Place.named(name) else return turn_back()
-
-  // The open desert and the journey's are ready, and needn't wait for a worker to start.
-  found = if wanted == @place {
-    some(@visit.afresh())
-  } else if wanted is :journey(_) {
-    Visit.at(wanted)
-  } else {
-    await errands.run(() => Visit.at(wanted))
-  }
-
-  open(found else return turn_back())
-}
-
-fn turn_back() {
-  toasts.show("That link doesn't lead to a desert.", kind: :warning)
-  go_to_bookmark()
-}
-
-fn go_to_bookmark() {
-  first_gap = bests.all_known().bookmark()
-  @bookmark = first_gap
-  router.replace(first_gap.link())
-}
-
-// The bookmark was placed without the bests that a crash had taken.
-task move_bookmark {
-  run while recovery.has_recovered
-
-  if @bookmark == @place and not @is_watching and not @is_traveling { go_to_bookmark() }
-}
-
-fn open(start: Visit) {
+pub fn begin(opened: Visit) {
   @refusal = none
-  if router.query("walk") is some(letters) {
-    if start.watching(letters) is some(watched) {
-      @visit = watched
-      return
-    }
-
-    toasts.show("That walk doesn't fit this desert.", kind: :warning)
-    router.replace(start.place.link())
-  }
-
-  @visit = shelf.resume(start)
+  @visit = opened
 }
 
 pub fn step(direction: Direction) {
@@ -134,13 +64,13 @@ pub fn undo() { rewind(max(@walk.steps.size - 1, 0)) }
 pub fn restart() { rewind(0) }
 
 pub fn redo() {
-  @is_playing = false
+  pause()
   retake_step()
 }
 
 pub fn rewind(step_count: Int) {
   if @is_traveling { return }
-  @is_playing = false
+  pause()
   @refusal = none
 
   // With nothing to take back, a walk that another tab has kept since mustn't be written over.
@@ -150,6 +80,7 @@ pub fn rewind(step_count: Int) {
 }
 
 pub fn play_or_pause() { @is_playing = not @is_playing }
+pub fn pause() { @is_playing = false }
 
 task play {
   run while @is_playing and @is_watching
@@ -159,5 +90,5 @@ task play {
     retake_step()
   }
 
-  @is_playing = false
+  pause()
 }

@@ -1,9 +1,9 @@
 // The dialogs that open over the game.
 import icons { Icon }
 import widgets/dialog
+import ./address
 import ./atlas { Atlas }
 import ./easel { Easel }
-import ./game
 import ./presses
 import ./primer { Primer }
 
@@ -20,7 +20,7 @@ fn close() { @shown = none }
 
 fn enter_desert() {
   close()
-  game.reopen()
+  address.reopen()
 }
 
 pub view Sheets() {
