@@ -5,7 +5,6 @@ import ./canteen { Canteen }
 import ./commands
 import ./easel
 import ./game
-import ./graphics
 import ./panel { Panel }
 import ./presses
 import ./rules/words
@@ -22,17 +21,10 @@ import ./tools { Tools }
 claim never uses Storage.set except [bests.save, shelf.keep, shelf.drop, easel.keep, sounds.toggle]
 
 view Page() {
-  <main
+  <presses.Main
     class="game dark"
     class.traveling={game.is_traveling}
     on.keydown={commands.press(event)}
-    on.pointerdown={presses.press(event)}
-    on.mousedown={presses.count_clicks(event)}
-    on.pointerup={presses.lift(event)}
-    on.mount={
-      presses.intercept()
-      graphics.follow()
-    }
   >
     <title>"{game.level.title} · Corner the Mirage"</title>
     <header class="sky">
@@ -56,5 +48,5 @@ view Page() {
     <Sheets/>
     <toasts.ToastList/>
     <tooltips.Tooltips/>
-  </main>
+  </presses.Main>
 }

@@ -5,6 +5,6 @@ import browser
 pub var restorations = 0
 
 // The event doesn't bubble, and comes once for each canvas.
-pub fn follow() {
+task count_restorations {
   window.on_contextrestored(_ => @restorations += 1, capture: true)
 }

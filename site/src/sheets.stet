@@ -1,6 +1,5 @@
 // The dialogs that open over the game.
 import icons { Icon }
-import widgets/dialog
 import ./address
 import ./atlas { Atlas }
 import ./easel { Easel }
@@ -25,12 +24,11 @@ fn enter_desert() {
 
 pub view Sheets() {
   if @shown is some(sheet) {
-    <dialog.Dialog
+    <presses.Dialog
       class="leaf leaf-{sheet.name}"
       key={sheet.name}
       aria-label={sheet.title}
       on.close={close()}
-      on.pointerup={presses.lift(event)}
     >
       <header>
         <h2>{sheet.title}</h2>
@@ -41,6 +39,6 @@ pub view Sheets() {
         :primer => <Primer/>
         :easel => <Easel on.play={enter_desert()}/>
       }
-    </dialog.Dialog>
+    </presses.Dialog>
   }
 }
