@@ -1,29 +1,18 @@
-// The canvases behind the game, which are painted again only when their size or the hour changes,
-// or the browser has wiped them.
+// The canvases behind the game.
 import browser
 import ./art/backdrop
-import ./art/brush
+import ./art/brush { Pen }
 import ./art/light { light_at }
-import ./graphics
+import ./graphics { StillCanvas }
 import ./rules/journey { Hour }
 
 pub type Layer = sky | dunes
 
 pub view Scenery(layer: Layer, hour: Hour) {
-  <canvas
-    class="scenery"
-    aria-hidden="true"
-    key={(hour.name, graphics.restorations)}
-    on.mount={keep_painted(element, layer, hour)}
-  ></canvas>
+  <StillCanvas class="scenery" key={hour} on.paint={paint(value, layer, hour)}/>
 }
 
-fn keep_painted(canvas: HTMLCanvasElement, layer: Layer, hour: Hour) {
-  ResizeObserver(_ => paint(canvas, layer, hour)).observe(canvas)
-}
-
-fn paint(canvas: HTMLCanvasElement, layer: Layer, hour: Hour) {
-  pen = canvas.get_context("2d") else return
+fn paint(pen: Pen, layer: Layer, hour: Hour) {
   size = brush.begin_frame(pen)
   match layer {
     :sky => backdrop.draw_sky(pen, size, light_at(hour))

@@ -2,7 +2,6 @@
 import browser
 import ./art/guides
 import ./art/light { light_at }
-import ./art/mirage { Sprites }
 import ./art/motion { Motion }
 import ./art/picture
 import ./game
@@ -14,14 +13,6 @@ import ./steering
 // The desert that the latest frame showed, and where everything was in it.
 var shown = game.walk.desert
 var motion = Motion.at_rest(game.walk)
-
-var sprites = Sprites()
-
-task forget_sprites {
-  restart on graphics.restorations
-
-  @sprites = Sprites()
-}
 
 pub view Stage() {
   <div class="stage">
@@ -46,7 +37,8 @@ fn animate(canvas: HTMLCanvasElement) {
     now = await Window.next_frame()
     catch_up((now - last_frame) / 1000.0)
     last_frame = now
-    picture.draw(pen, edit @sprites, game.walk, @motion, light_at(game.level.hour))
+    light = light_at(game.level.hour)
+    graphics.with_sprites(sprites => picture.draw(pen, edit sprites, game.walk, @motion, light))
     if steering.aim is some(direction) and not game.is_watching {
       guides.draw_forecast(pen, game.walk.now(), direction)
     }
