@@ -12,8 +12,7 @@ pub fn Desert.new(take start: Scene, take route: List<Direction>) -> Desert? {
     == (start.after_route(route) is some(end) and end.outcome() == :arrived)
   claim if result is some(desert) { desert.start == old start and desert.route == old route }
 
-  last = try start.after_route(route)
-  if last.outcome() != :arrived { return none }
+  if not start.is_crossed_by(route) { return none }
   Desert { start, route }
 }
 

@@ -45,11 +45,8 @@ pub fn Logbook.best_route(self, visit: Visit) -> List<Direction>? {
   }
 
   route = try chart.read_route(try @routes.get(visit.place.name()))
-  if @best(visit.place) != route.size or Desert(visit.level.desert.start, route) is none {
-    return none
-  }
-
-  route
+  if @best(visit.place) != route.size { return none }
+  if visit.level.desert.start.is_crossed_by(route) { route } else { none }
 }
 
 // Does nothing unless the player's own walk has reached the oasis.
@@ -96,12 +93,18 @@ pub fn Logbook.record(edit self, visit: Visit) {
 
 // Takes in each of the other's bests that's shorter, with its steps. An equal one gives its steps
 // only to a best that has none.
-fn Logbook.absorb(edit self, other: Logbook) {
-  claim keeps_every_best(other, self)
+pub fn Logbook.joined(take self, other: Logbook) -> Logbook {
+  // Neither logbook's best is lost or made worse, and each desert has the lower of the two counts.
+  claim keeps_every_best(old self, result) and keeps_every_best(other, result)
+  claim every name: Text {
+    result.fewest_steps.get(name)
+      == lower((old self).fewest_steps.get(name), other.fewest_steps.get(name))
+  }
 
   // Each desert's count and steps come from the same logbook, and none is made up.
   claim every name: Text {
-    @entry(name) == if other.betters(old self, name) { other.entry(name) } else { old @entry(name) }
+    result.entry(name)
+      == if other.betters(old self, name) { other.entry(name) } else { old @entry(name) }
   }
 
   for name, step_count in other.fewest_steps {
@@ -112,16 +115,7 @@ fn Logbook.absorb(edit self, other: Logbook) {
       none => _ = @routes.swap_remove(name)
     }
   }
-}
 
-pub fn Logbook.joined(take self, other: Logbook) -> Logbook {
-  // Each desert has the lower of the two counts, so neither logbook's best is lost or made worse.
-  claim every name: Text {
-    result.fewest_steps.get(name)
-      == lower((old self).fewest_steps.get(name), other.fewest_steps.get(name))
-  }
-
-  @absorb(other)
   self
 }
 

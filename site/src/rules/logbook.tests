@@ -45,11 +45,11 @@ test "each desert keeps a best of its own" {
   expect logbook.fewest_steps.size == 2
 }
 
-test "absorbing keeps the shorter best with its own steps, and the first of two that are equal" {
-  var logbook = json.decode<Logbook>(
+test "joining keeps the shorter best with its own steps, and the first of two that are equal" {
+  first = json.decode<Logbook>(
     `{"fewest_steps":{"1":6,"2":6,"3":8,"4":7},"routes":{"1":"NSEEEE","2":"NNEEEE"}}`
   )
-  logbook.absorb(
+  logbook = first.joined(
     json.decode<Logbook>(
       `{"fewest_steps":{"1":4,"2":6,"3":8,"4":9,"5":10},"routes":{"2":"ENNEEE","3":"NNNSWWWW","4":"N"}}`
     )

@@ -175,6 +175,13 @@ pub fn Scene.after_route(self, route: [Direction]) -> Scene? {
   scene
 }
 
+// Whether the route reaches the oasis from here, with no step refused.
+pub fn Scene.is_crossed_by(self, route: [Direction]) -> Bool {
+  claim result == arrives(self, route)
+
+  @after_route(route) is some(last) and last.outcome() == :arrived
+}
+
 // A route's steps are taken one at a time, from its first to its last.
 pub spec fn stepped_through(start: Scene, route: [Direction]) -> Scene? {
   first = route.first() else return start

@@ -107,8 +107,8 @@ pub fn Sketch.desert(self) -> Desert? {
   // A drawing is only ever turned down because no route was found.
   claim (result is not none) == (shortest_route(@scene, patience) is :route(_))
 
-  // A number is packed exactly. Otherwise the water goes by the rule that older links were sent
-  // under.
+  // A number is packed exactly, and Automatic packs what the route needs, with sips to spare. A
+  // link with no number relies on that rule, so the search's limit is spelled out again here.
   claim if @canteen is none {
     result == provision(@scene, 30_000)
   } else {

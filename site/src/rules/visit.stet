@@ -1,6 +1,5 @@
 // A walk, together with the place that it's in. It's the player's own, or one that's being watched.
 import ./chart
-import ./desert { Desert }
 import ./grid { Direction }
 import ./journey { Level }
 import ./kept { KeptWalk }
@@ -54,7 +53,7 @@ pub fn Visit.watching(self, letters: Str) -> Visit? {
   }
 
   route = try chart.read_route(letters)
-  if Desert(@level.desert.start, route) is none { return none }
+  if not @level.desert.start.is_crossed_by(route) { return none }
   Visit { ..self, walk: try Walk.facing(@level.desert, route), is_watched: true }
 }
 
